@@ -1,0 +1,76 @@
+// A pen stroke as it was sampled, and the CSV file that holds one.
+import csv
+import vectors { Vec2, vec2 }
+
+pub type Point = Vec2<F64>
+
+// Distances are squared along the way, and these bounds keep the squares within a float's range.
+pub type Coordinate = F64 where -1e100 <= it <= 1e100
+pub type Tolerance = F64 where 1e-100 <= it <= 1e100, "must be from 1e-100 to 1e100"
+
+pub type Pressure = F64 where 0.0 <= it <= 1.0
+
+pub data Sample { point: Point, pressure: Pressure = 1.0, is_pinned: Bool = false }
+pub type Samples = List<Sample> where it.size > 0
+
+pub data Unreadable { message: Text }
+
+const columns: List<Text> = ["x", "y", "pressure", "pin"]
+
+// Reads a header and then a row for each sample. Only the columns x and y are required.
+pub fn parse(text: Str) -> Samples {
+  samples = parse_rows(text) catch csv.ParseError(e) { fail Unreadable { message: "{e}" } }
+  Samples.of(samples) else fail Unreadable { message: "the stroke has no samples" }
+}
+
+fn parse_rows(text: Str) -> List<Sample> {
+  var rows = csv.named_reader(text, ','), samples = List<Sample>()
+  rows.rename_columns(name => name.trim().lower_ascii())
+
+  // If other columns were skipped, a misspelled "pin" would silently unpin every corner.
+  if rows.names.first_where(name => not columns.has(name)) is some(unknown) {
+    fail Unreadable { message: "the column \"{unknown}\" isn't x, y, pressure or pin" }
+  }
+
+  while rows.next() { samples.push(parse_sample(rows)) }
+  samples
+}
+
+fn parse_sample(row: csv.Reader) -> Sample {
+  Sample {
+    point: vec2(parse_coordinate(row, "x"), parse_coordinate(row, "y")),
+    pressure: parse_pressure(row),
+    is_pinned: parse_pin(row),
+  }
+}
+
+fn parse_coordinate(row: csv.Reader, column: Str) -> F64 {
+  cell = row.get(column) else fail Unreadable { message: "the column {column} is missing" }
+  if cell.trim().to_float() is some(number) and Coordinate.of(number) is some(coordinate) {
+    return coordinate
+  }
+
+  fail bad_cell(row, "{column} must be a number from -1e100 to 1e100")
+}
+
+fn parse_pressure(row: csv.Reader) -> Pressure {
+  cell = row.get("pressure") else return 1.0
+  if cell.trim().to_float() is some(number) and Pressure.of(number) is some(pressure) {
+    return pressure
+  }
+
+  fail bad_cell(row, "pressure must be a number from 0 to 1")
+}
+
+fn parse_pin(row: csv.Reader) -> Bool {
+  cell = row.get("pin") else return false
+  match cell.trim() {
+    "1" => true
+    "0" | "" => false
+    else => fail bad_cell(row, "pin must be 1, 0 or blank")
+  }
+}
+
+fn bad_cell(row: csv.Reader, problem: Str) -> Unreadable {
+  Unreadable { message: "line {row.line}: {problem}" }
+}
