@@ -4,14 +4,16 @@
 import cli
 import io
 import system
-import ./stroke { Samples, Unreadable }
+import ./fitter
+import ./stroke { Samples, Tolerance, Unreadable }
 
 // Fits a pen stroke with few smooth curve pieces.
 data Options {
-  file: cli.File?,  // a CSV file with the columns x, y, and optionally pressure and pin
+  file: cli.File?,             // a CSV file with the columns x, y, and optionally pressure and pin
+  tolerance: Tolerance = 1.0,  // how far the curve may be from a sample
 }
 
-Options is cli.Cli { file as "FILE" }
+Options is cli.Cli { file as "FILE", tolerance as "-t --tolerance DISTANCE" }
 
 fn read_stroke(file: cli.File?) -> Samples {
   bytes = io.reader_or_stdin(file?.path()).read_all() catch e { fail Unreadable { message: "{e}" } }
@@ -26,6 +28,6 @@ fn report_error(exit_code: u8, message: Str) -> u8 {
 fn main() -> u8 {
   options = cli.read<Options>("fewer-curves") catch e { return cli.report(e) }
   samples = read_stroke(options.file) catch e { return report_error(2, e.message) }
-  Console.print("{samples.size} samples")
+  Console.print(fitter.old_pieces(samples, options.tolerance).size.with_noun("piece", "pieces"))
   0
 }

@@ -11,7 +11,7 @@ fn refusal(message: Str) -> CommandResult {
 
 test "a stroke is read from a file" with scenarios {
   with_tool(() => {
-    expect run_command("line.csv") == CommandResult { stdout: "3 samples\n" }
+    expect run_command("line.csv") == CommandResult { stdout: "1 piece\n" }
   })
 }
 

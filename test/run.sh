@@ -4,7 +4,7 @@ set -eu
 
 printf 'x,y\n0,0\n3,0\n6,0\n' > line.csv
 "$PROGRAM" line.csv > out
-test "$(cat out)" = '3 samples'
+test "$(cat out)" = '1 piece'
 
 code=0
 printf 'x,y\n\377,0\n' | "$PROGRAM" > out 2> err || code=$?

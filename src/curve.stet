@@ -1,0 +1,15 @@
+// Cubic Bezier curves, and the pieces that a fit is made of.
+import ./stroke { Point }
+
+pub data Cubic { start: Point, start_handle: Point, end_handle: Point, end: Point }
+
+// One curve, which stands for the samples from `first` to `last`. `places` has the parameter at
+// which it passes each of them.
+pub data Piece { first: Size, last: Size, curve: Cubic, places: List<F64> }
+
+// In this form, 0 and 1 give the two ends with no rounding.
+pub fn Cubic.at(self, t: F64) -> Point {
+  s = 1.0 - t
+  (@start * (s * s * s) + @start_handle * (3.0 * s * s * t))
+    + (@end_handle * (3.0 * s * t * t) + @end * (t * t * t))
+}
