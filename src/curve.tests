@@ -1,0 +1,16 @@
+import arrays
+import vectors { vec2 }
+
+fn point(pair: (i8, i8)) -> Point { vec2(F64(pair.0), F64(pair.1)) }
+
+// A Fit's claims rest on `at`, so it's compared with a different construction.
+test "a cubic agrees with de Casteljau's construction" (controls: [(i8, i8); 4], step: u8) {
+  [a, b, c, d] = arrays.map(controls, point)
+  t = F64(step) / 255.0
+  (ab, bc, cd) = (a.mix(b, t), b.mix(c, t), c.mix(d, t))
+  expected = ab.mix(bc, t).mix(bc.mix(cd, t), t)
+
+  cubic = Cubic { start: a, start_handle: b, end_handle: c, end: d }
+  expect (cubic.at(t) - expected).length() < 1e-10
+  expect cubic.at(0.0) == a and cubic.at(1.0) == d
+}

@@ -1,0 +1,126 @@
+// A finished curve. Nothing can be proved about the C that proposes its pieces, so they're checked
+// here, and the claims say that no Fit can skip the check.
+import ./curve { Piece }
+import ./stroke { Point, Sample, Samples, Tolerance }
+
+pub type Fit {
+  pub readonly samples: Samples,
+  pub readonly tolerance: Tolerance,
+  pub readonly pieces: List<Piece>,
+}
+  claim @pieces.size > 0
+
+  // Every sample is within the tolerance of a point on the curve.
+  claim every index, sample in @samples {
+    any piece in @pieces { passes_near(piece, index, sample.point, @tolerance) }
+  }
+
+  // The stroke's ends are kept exactly.
+  claim @pieces[0].curve.start == @samples[0].point
+  claim @pieces[@pieces.size - 1].curve.end == @samples[@samples.size - 1].point
+
+  // So is each pinned corner.
+  claim every sample in @samples {
+    if sample.is_pinned {
+      any piece in @pieces { has_end_at(piece, sample.point) }
+    }
+  }
+
+  // Neighboring pieces share an endpoint.
+  claim every k in 1..@pieces.size { @pieces[k - 1].curve.end == @pieces[k].curve.start }
+
+spec fn passes_near(piece: Piece, index: Int, point: Point, tolerance: F64) -> Bool {
+  piece.places.get(index - piece.first) is some(t)
+    and 0.0 <= t <= 1.0
+    and (piece.curve.at(t) - point).length() <= tolerance
+}
+
+spec fn has_end_at(piece: Piece, point: Point) -> Bool {
+  piece.curve.start == point or piece.curve.end == point
+}
+
+// Returns none unless the pieces keep all of a Fit's rules.
+pub fn Fit.checked(take samples: Samples, tolerance: Tolerance, take pieces: List<Piece>) -> Fit? {
+  claim if result is some(fit) {
+    identical(fit.samples, old samples)
+      and identical(fit.tolerance, tolerance)
+      and identical(fit.pieces, old pieces)
+  }
+
+  if not is_chain(samples, pieces) { return none }
+  if not pieces.all(piece => is_faithful(samples, tolerance, piece)) { return none }
+  Fit { samples, tolerance, pieces }
+}
+
+// Whether each piece takes over at the sample where the last one stopped, from end to end.
+fn is_chain(samples: [Sample], pieces: [Piece]) -> Bool {
+  claim if result {
+    pieces.size > 0
+      and pieces[0].first == 0
+      and pieces[pieces.size - 1].last == samples.size - 1
+      and every k in 1..pieces.size { pieces[k - 1].last == pieces[k].first }
+  }
+
+  claim if result {
+    every index in 0..samples.size {
+      any piece in pieces { piece.first <= index <= piece.last }
+    }
+  }
+
+  var reached = 0
+  for done, piece in pieces {
+    invariant done == 0 or pieces[0].first == 0
+    invariant reached == if done == 0 { 0 } else { pieces[done - 1].last }
+    invariant done == 0 or every index in 0..=reached {
+      any k in 0..done { pieces[k].first <= index <= pieces[k].last }
+    }
+
+    if piece.first != reached { return false }
+    reached = piece.last
+  }
+
+  pieces.size > 0 and reached == samples.size - 1
+}
+
+// Whether a piece runs exactly from its first sample to its last, passes near each of its samples
+// in order, and has no pin but at its ends.
+pub fn is_faithful(samples: [Sample], tolerance: F64, piece: Piece) -> Bool {
+  claim if result {
+    piece.first <= piece.last < samples.size
+      and piece.curve.start == samples[piece.first].point
+      and piece.curve.end == samples[piece.last].point
+  }
+
+  claim if result {
+    every index in piece.first..=piece.last {
+      passes_near(piece, index, samples[index].point, tolerance)
+    }
+  }
+
+  claim if result {
+    every index in piece.first..=piece.last {
+      if samples[index].is_pinned { has_end_at(piece, samples[index].point) }
+    }
+  }
+
+  if not (piece.first <= piece.last < samples.size) { return false }
+  if piece.places.size != piece.last - piece.first + 1 { return false }
+
+  curve = piece.curve
+  if curve.start != samples[piece.first].point { return false }
+  if curve.end != samples[piece.last].point { return false }
+
+  var previous = 0.0
+  for offset, t in piece.places {
+    sample = samples[piece.first + offset]
+    is_near = 0.0 <= t <= 1.0 and (curve.at(t) - sample.point).length() <= tolerance
+    if not is_near or t < previous { return false }
+    if sample.is_pinned and sample.point != curve.start and sample.point != curve.end {
+      return false
+    }
+
+    previous = t
+  }
+
+  true
+}

@@ -1,0 +1,63 @@
+import vectors { vec2 }
+import ./curve { Cubic }
+import ./drawings { through }
+
+// The second sample is exactly 1 from the first of `two_lines`.
+fn elbow() -> Samples {
+  through([(0.0, 0.0), (3.0, 1.0), (6.0, 0.0), (6.0, 3.0), (6.0, 6.0)])
+}
+
+fn line(first: Size, start: Point, end: Point) -> Piece {
+  third = (end - start) / 3.0
+  curve = Cubic { start, start_handle: start + third, end_handle: end - third, end }
+  Piece { first, last: first + 2, curve, places: [0.0, 0.5, 1.0] }
+}
+
+fn two_lines() -> List<Piece> {
+  [line(0, vec2(0.0, 0.0), vec2(6.0, 0.0)), line(2, vec2(6.0, 0.0), vec2(6.0, 6.0))]
+}
+
+test "a sample may be at the tolerance, but not beyond it" {
+  expect Fit.checked(elbow(), 1.0, two_lines()) is not none
+  expect Fit.checked(elbow(), 0.999, two_lines()) is none
+}
+
+test "a pin is kept only by a join or an end" {
+  pinned = each(0..5)
+  var samples = elbow()
+  samples[pinned].is_pinned = true
+  expect (Fit.checked(samples, 1.0, two_lines()) is not none) == (pinned % 2 == 0)
+}
+
+type Damage =
+  | moved_start
+  | moved_end
+  | gap
+  | nan_handle
+  | place_off_the_end
+  | places_out_of_order
+  | missing_place
+  | skipped_sample
+  | past_the_stroke
+  | missing_piece
+  | no_pieces
+
+// The tolerance is so wide that distance alone would refuse none of these.
+test "a damaged fit is refused" {
+  var pieces = two_lines()
+  match each(Damage.all) {
+    :moved_start => pieces[0].curve.start.x = 1e-12
+    :moved_end => pieces[1].curve.end.y += 1e-12
+    :gap => pieces[1].curve.start.y = 1e-12
+    :nan_handle => pieces[0].curve.end_handle.x = F64.nan()
+    :place_off_the_end => pieces[0].places[2] = 1.01
+    :places_out_of_order => pieces[0].places[2] = 0.4
+    :missing_place => pieces[0].places.truncate(2)
+    :skipped_sample => pieces[1].first = 3
+    :past_the_stroke => pieces.push(line(4, vec2(6.0, 6.0), vec2(6.0, 6.0)))
+    :missing_piece => pieces.truncate(1)
+    :no_pieces => pieces.clear()
+  }
+
+  expect Fit.checked(elbow(), 100.0, pieces) is none
+}
