@@ -13,3 +13,21 @@ pub fn Cubic.at(self, t: F64) -> Point {
   (@start * (s * s * s) + @start_handle * (3.0 * s * s * t))
     + (@end_handle * (3.0 * s * t * t) + @end * (t * t * t))
 }
+
+pub fn Cubic.velocity(self, t: F64) -> Point {
+  s = 1.0 - t
+  (@start_handle - @start) * (3.0 * s * s)
+    + (@end_handle - @start_handle) * (6.0 * s * t)
+    + (@end - @end_handle) * (3.0 * t * t)
+}
+
+// Returns the stretch between two parameters, as a curve of its own.
+pub fn Cubic.part(self, from: F64, to: F64) -> Cubic {
+  (start, end, third) = (@at(from), @at(to), (to - from) / 3.0)
+  Cubic {
+    start,
+    start_handle: start + @velocity(from) * third,
+    end_handle: end - @velocity(to) * third,
+    end,
+  }
+}

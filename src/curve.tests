@@ -14,3 +14,10 @@ test "a cubic agrees with de Casteljau's construction" (controls: [(i8, i8); 4],
   expect (cubic.at(t) - expected).length() < 1e-10
   expect cubic.at(0.0) == a and cubic.at(1.0) == d
 }
+
+test "a part follows the curve that it was cut from" (controls: [(i8, i8); 4], step: u8) {
+  [a, b, c, d] = arrays.map(controls, point)
+  cubic = Cubic { start: a, start_handle: b, end_handle: c, end: d }
+  t = F64(step) / 255.0
+  expect (cubic.part(0.25, 0.75).at(t) - cubic.at(0.25 + t / 2.0)).length() < 1e-10
+}

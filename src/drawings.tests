@@ -1,6 +1,7 @@
 // Strokes for the other tests to fit.
 import random
 import vectors { vec2 }
+import ./curve { Cubic }
 import ./stroke { Point, Sample, Samples }
 
 pub fn through(points: [(F64, F64)]) -> Samples {
@@ -24,3 +25,26 @@ pub fn loops(t: F64) -> Point {
 }
 
 pub fn wave(t: F64) -> Point { vec2(400.0 * t, 50.0 * (12.0 * t).sin()) }
+
+// On so small a grid, a generated stroke often rests, retraces itself and crosses itself.
+pub type Cell = Int where 0 <= it <= 7
+pub data Jot { x: Cell, y: Cell }
+pub type Scribble = List<Jot> where 1 <= it.size <= 30
+
+pub fn scribbled(jots: Scribble, cell_size: F64) -> Samples {
+  through(jots.map(jot => (F64(jot.x) * cell_size, F64(jot.y) * cell_size)))
+}
+
+pub table Zoom | cell_size: F64 {
+  blurred      | 0.3
+  close        | 1.0
+  clear        | 5.0
+  sparse       | 40.0
+}
+
+// Whether the handles on the two sides of a join are in line, and neither has collapsed.
+pub fn is_smooth(before: Cubic, after: Cubic) -> Bool {
+  arriving = (before.end - before.end_handle).normalize() else return false
+  leaving = (after.start_handle - after.start).normalize() else return false
+  (arriving - leaving).length() < 1e-6
+}
