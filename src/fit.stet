@@ -41,15 +41,19 @@ spec fn has_end_at(piece: Piece, point: Point) -> Bool {
 
 // Returns none unless the pieces keep all of a Fit's rules.
 pub fn Fit.checked(take samples: Samples, tolerance: Tolerance, take pieces: List<Piece>) -> Fit? {
+  claim (result is not none) == old is_valid(samples, tolerance, pieces)
   claim if result is some(fit) {
     identical(fit.samples, old samples)
       and identical(fit.tolerance, tolerance)
       and identical(fit.pieces, old pieces)
   }
 
-  if not is_chain(samples, pieces) { return none }
-  if not pieces.all(piece => is_faithful(samples, tolerance, piece)) { return none }
+  if not is_valid(samples, tolerance, pieces) { return none }
   Fit { samples, tolerance, pieces }
+}
+
+pub fn is_valid(samples: [Sample], tolerance: F64, pieces: [Piece]) -> Bool {
+  is_chain(samples, pieces) and pieces.all(piece => is_faithful(samples, tolerance, piece))
 }
 
 // Whether each piece takes over at the sample where the last one stopped, from end to end.

@@ -93,12 +93,16 @@ fn Trail.chord(self, at: Int, limit: Int, reach: F64) -> Point {
   @direction(at, @spot_at_distance(at, limit, reach) else limit)
 }
 
-// Turns a piece that counts spots into one that counts samples. A rest at a join goes with the
-// piece after it.
+// Returns a span's first and last samples. A rest at a join goes with the span after it.
+pub fn Trail.sample_range(self, span: Span) -> (Size, Size) {
+  is_final = span.last == @spots.size - 1
+  last = if is_final { @first_samples[span.last + 1] - 1 } else { @first_samples[span.last] }
+  (@first_samples[span.first], last)
+}
+
+// Turns a piece that counts spots into one that counts samples.
 pub fn Trail.over_samples(self, piece: Piece) -> Piece {
-  first = @first_samples[piece.first]
-  is_final = piece.last == @spots.size - 1
-  last = if is_final { @first_samples[piece.last + 1] - 1 } else { @first_samples[piece.last] }
+  (first, last) = @sample_range(Span { first: piece.first, last: piece.last })
 
   var places = List<F64>()
   for offset, t in piece.places {

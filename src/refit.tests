@@ -1,0 +1,75 @@
+import vectors { vec2 }
+import ./curve { Cubic }
+import ./drawings { Scribble, Zoom, is_smooth, loops, scribbled, through, traced }
+import ./fitter { Fitter }
+import ./measure
+import ./stroke { Point }
+
+fn pinned(take samples: Samples, pins: [u8]) -> Samples {
+  for pin in pins { samples[Int(pin) % samples.size].is_pinned = true }
+  samples
+}
+
+test "any scribble keeps the rules, by an independent measure" (
+  jots: Scribble,
+  zoom: Zoom,
+  pins: List<u8>,
+) {
+  samples = pinned(scribbled(jots, zoom.cell_size), pins.first_items(3))
+  refit = Refit(samples, 1.0)
+  pieces = refit.fit.pieces
+
+  expect refit.is_old_valid() and pieces.size <= refit.old_pieces.size
+  expect measure.errors(samples, pieces).largest <= 1.0 + 1e-9
+  for k in 1..pieces.size {
+    is_pin = samples.any(sample => sample.is_pinned and sample.point == pieces[k].curve.start)
+    expect is_pin or is_smooth(pieces[k - 1].curve, pieces[k].curve)
+  }
+}
+
+test "a pin makes a join even on a straight line, and only one where the pen rested" {
+  line = through([0.0, 5.0, 10.0, 10.0, 10.0, 15.0, 20.0].map(x => (x, 0.0)))
+  refit = Refit(pinned(line, [0, 2, 3, 4, 6]), 1.0)
+  expect refit.fit.pieces.map(piece => piece.curve.end) == [vec2(10.0, 0.0), vec2(20.0, 0.0)]
+  expect refit.old_pieces.size == 2
+}
+
+test "an old fit that's too short to be valid sets no limit" {
+  samples = traced(100, 0.0, 0, loops)
+  careless = fitter.old_pieces(samples, 1000.0)
+  Fitter.fit_stroke.answer_next(careless)
+
+  refit = Refit(samples, 1.0)
+  expect careless.size == 1 and not refit.is_old_valid()
+  expect refit.fit.pieces.size > 1 and measure.errors(samples, refit.fit.pieces).largest <= 1.0
+}
+
+test "a valid old fit is kept if the search can't match it" {
+  samples = traced(100, 0.0, 0, loops)
+
+  // This fitter is so poor that the search is left with a piece for each pair of neighbors.
+  with Fitter = NeighborsOnly { old_answer: fitter.old_pieces(samples, 1.0) } {
+    refit = Refit(samples, 1.0)
+    expect refit.fit.pieces == refit.old_pieces
+  }
+}
+
+type NeighborsOnly { old_answer: List<Piece> }
+
+NeighborsOnly is Fitter {
+  fn fit_run(self, xy: [F64], _leaving: Point, _arriving: Point, _tolerance: F64) -> Piece? {
+    [x0, y0, x1, y1] = xy else return none
+    (start, end) = (vec2(x0, y0), vec2(x1, y1))
+    curve = Cubic { start, start_handle: start, end_handle: end, end }
+    Piece { first: 0, last: 1, curve, places: [0.0, 1.0] }
+  }
+
+  fn fit_stroke(self, _xy: [F64], _tolerance: F64) -> List<Piece> { @old_answer }
+}
+
+test "the extremes of size and tolerance are fitted" (jots: Scribble) {
+  cell_size = each(5e-324, 1e-160, 1e-100, 1.0, 1e99)
+  tolerance = each(1e-100, 1.0, 1e100)
+  refit = Refit(scribbled(jots, cell_size), tolerance)
+  expect refit.is_old_valid() and refit.fit.pieces.size <= refit.old_pieces.size
+}
