@@ -1,10 +1,12 @@
 // fewer-curves [FILE]
 //
-// Reads a pen stroke from the named file, or from standard input.
+// Reads a pen stroke from the named file, or from standard input. Writes its curves to standard
+// output, and a comparison with the old fit to standard error.
 import cli
 import io
 import system
-import ./fitter
+import ./output
+import ./refit { Refit }
 import ./stroke { Samples, Tolerance, Unreadable }
 
 // Fits a pen stroke with few smooth curve pieces.
@@ -28,6 +30,12 @@ fn report_error(exit_code: u8, message: Str) -> u8 {
 fn main() -> u8 {
   options = cli.read<Options>("fewer-curves") catch e { return cli.report(e) }
   samples = read_stroke(options.file) catch e { return report_error(2, e.message) }
-  Console.print(fitter.old_pieces(samples, options.tolerance).size.with_noun("piece", "pieces"))
+  refit = Refit(samples, options.tolerance)
+
+  io.write_stdout(output.curves(refit)) catch e {
+    return report_error(3, "the output is incomplete: {e}")
+  }
+
+  io.print_error(output.report(refit))
   0
 }

@@ -1,5 +1,5 @@
 // These tests run the real main on a simulated machine.
-import server/scenarios { CommandResult, run_command }
+import server/scenarios { CommandResult, run_command, start_command }
 
 fn with_tool(scene: fn()) {
   scenarios.run(main, autostart: false, files: [("line.csv", "x,y\n0,0\n3,0\n6,0\n")], scene)
@@ -9,9 +9,46 @@ fn refusal(message: Str) -> CommandResult {
   CommandResult { exit_code: 2, stderr: "fewer-curves: {message}\n" }
 }
 
-test "a stroke is read from a file" with scenarios {
+const line_curves = `{"pieces":[{"points":[[0,0],[2,0],[4,0],[6,0]]}]}`
+
+const line_report = """
+  samples: 3
+  old fit: 1 piece, 4 handles, largest error 0.0000, mean error 0.0000
+  new fit: 1 piece, 4 handles, largest error 0.0000, mean error 0.0000
+  handles saved: 0
+  """
+
+test "a stroke is read from a file or from standard input" with scenarios {
   with_tool(() => {
-    expect run_command("line.csv") == CommandResult { stdout: "1 piece\n" }
+    expected = CommandResult { stdout: "{line_curves}\n", stderr: "{line_report}\n" }
+    expect run_command("line.csv") == expected
+    expect run_command("", input: "x,y\n0,0\n3,0\n6,0\n") == expected
+  })
+}
+
+test "a wider tolerance allows fewer pieces" with scenarios {
+  with_tool(() => {
+    bumps = "x,y\n0,0\n10,3\n20,0\n30,3\n40,0\n50,3\n60,0\n"
+    expect not run_command("", input: bumps).stderr.contains("new fit: 1 piece,")
+    expect run_command("-t 5", input: bumps).stderr.contains("new fit: 1 piece,")
+  })
+}
+
+test "a tolerance that isn't a positive number is refused" with scenarios {
+  tolerance = each("0", "-1", "nan", "inf", "wide")
+  with_tool(() => {
+    refused = run_command("line.csv --tolerance={tolerance}")
+    expect refused.exit_code == 2
+      and refused.stdout == ""
+      and refused.stderr.contains("--tolerance")
+  })
+}
+
+test "output that's lost isn't reported as a success" with scenarios {
+  with_tool(() => {
+    process = start_command("line.csv")
+    process.close_output()
+    expect process.wait_for_exit(1m) == 3
   })
 }
 

@@ -1,0 +1,46 @@
+// What the command writes: the curves as JSON, and a report for a person.
+import json { Json }
+import ./curve { Piece }
+import ./measure
+import ./refit { Refit }
+import ./stroke { Point, Samples }
+
+// Numbers are written in full, since rounding could move an end or take a sample out of tolerance.
+pub data Drawing is Json { pieces: List<DrawnPiece> }
+
+// `points` are the start, its handle, the end's handle and the end.
+pub data DrawnPiece { points: [[F64; 2]; 4] }
+
+pub fn curves(refit: Refit) -> Text {
+  drawing = Drawing { pieces: refit.fit.pieces.map(piece => drawn(piece)) }
+  json.encode(drawing) + "\n"
+}
+
+fn drawn(piece: Piece) -> DrawnPiece {
+  curve = piece.curve
+  DrawnPiece {
+    points: [pair(curve.start), pair(curve.start_handle), pair(curve.end_handle), pair(curve.end)],
+  }
+}
+
+fn pair(point: Point) -> [F64; 2] { [point.x, point.y] }
+
+pub fn report(refit: Refit) -> Text {
+  (samples, pieces) = (refit.fit.samples, refit.fit.pieces)
+  verdict = if refit.is_old_valid() { "" } else { " (not valid)" }
+  """
+    samples: {samples.size}
+    old fit{verdict}: {summary(samples, refit.old_pieces)}
+    new fit: {summary(samples, pieces)}
+    handles saved: {handles(refit.old_pieces) - handles(pieces)}
+    """
+}
+
+fn summary(samples: Samples, pieces: [Piece]) -> Text {
+  errors = measure.errors(samples, pieces)
+  size = "{pieces.size.with_noun("piece", "pieces")}, {handles(pieces)} handles"
+  "{size}, largest error {errors.largest.to_fixed(4)}, mean error {errors.mean.to_fixed(4)}"
+}
+
+// An artist can drag each piece's two control points, each join, and the two ends.
+fn handles(pieces: [Piece]) -> Int { 3 * pieces.size + 1 }
