@@ -48,3 +48,13 @@ pub fn is_smooth(before: Cubic, after: Cubic) -> Bool {
   leaving = (after.start_handle - after.start).normalize() else return false
   (arriving - leaving).length() < 1e-6
 }
+
+// Goes along straight lines between these vertices, and spends as long on each.
+pub fn polygon(vertices: [(F64, F64)], t: F64) -> Point {
+  sides = vertices.size - 1
+  side = (t * F64(sides)).floor().to_int_clamped(0, sides - 1)
+  (from, to) = (vertices[side], vertices[side + 1])
+  vec2(from.0, from.1).mix(vec2(to.0, to.1), t * F64(sides) - F64(side))
+}
+
+pub const letter_z: List<(F64, F64)> = [(0.0, 0.0), (80.0, 0.0), (0.0, 60.0), (80.0, 60.0)]
