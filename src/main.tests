@@ -9,12 +9,13 @@ fn refusal(message: Str) -> CommandResult {
   CommandResult { exit_code: 2, stderr: "fewer-curves: {message}\n" }
 }
 
-const line_curves = `{"pieces":[{"points":[[0,0],[2,0],[4,0],[6,0]]}]}`
+const line_curves = `{"pieces":[{"points":[[0,0],[2,0],[4,0],[6,0]],"ends_in_corner":false}]}`
 
 const line_report = """
   samples: 3
   old fit: 1 piece, 4 handles, largest error 0.0000, mean error 0.0000
   new fit: 1 piece, 4 handles, largest error 0.0000, mean error 0.0000
+  corners: 0 detected, 0 kept
   handles saved: 0
   """
 

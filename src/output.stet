@@ -2,24 +2,26 @@
 import json { Json }
 import ./curve { Piece }
 import ./measure
-import ./refit { Refit }
+import ./refit { Corners, Refit }
 import ./stroke { Point, Samples }
 
 // Numbers are written in full, since rounding could move an end or take a sample out of tolerance.
 pub data Drawing is Json { pieces: List<DrawnPiece> }
 
-// `points` are the start, its handle, the end's handle and the end.
-pub data DrawnPiece { points: [[F64; 2]; 4] }
+// `points` are the start, its handle, the end's handle and the end. Unless a piece ends in a
+// corner, the next one leaves in the direction that it arrived.
+pub data DrawnPiece { points: [[F64; 2]; 4], ends_in_corner: Bool }
 
 pub fn curves(refit: Refit) -> Text {
-  drawing = Drawing { pieces: refit.fit.pieces.map(piece => drawn(piece)) }
+  drawing = Drawing { pieces: refit.fit.pieces.map(piece => drawn(piece, refit.corners)) }
   json.encode(drawing) + "\n"
 }
 
-fn drawn(piece: Piece) -> DrawnPiece {
+fn drawn(piece: Piece, corners: Corners) -> DrawnPiece {
   curve = piece.curve
   DrawnPiece {
     points: [pair(curve.start), pair(curve.start_handle), pair(curve.end_handle), pair(curve.end)],
+    ends_in_corner: corners.joins.has(piece.last),
   }
 }
 
@@ -32,6 +34,7 @@ pub fn report(refit: Refit) -> Text {
     samples: {samples.size}
     old fit{verdict}: {summary(samples, refit.old_pieces)}
     new fit: {summary(samples, pieces)}
+    corners: {refit.corners.detected} detected, {refit.corners.kept} kept
     handles saved: {handles(refit.old_pieces) - handles(pieces)}
     """
 }

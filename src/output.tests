@@ -1,4 +1,4 @@
-import ./drawings { Jot, Scribble, loops, scribbled, traced }
+import ./drawings { Jot, Scribble, letter_z, loops, polygon, scribbled, traced }
 import ./fitter { Fitter }
 
 test "the curves read back exactly" (jots: Scribble) {
@@ -12,6 +12,15 @@ test "the curves read back exactly" (jots: Scribble) {
     expect end_handle == [piece.curve.end_handle.x, piece.curve.end_handle.y]
     expect end == [piece.curve.end.x, piece.curve.end.y]
   }
+}
+
+test "a piece says whether it ends in a corner, pinned or detected" {
+  var samples = traced(151, 0.0, 0, t => polygon(letter_z, t))
+  samples[25].is_pinned = true
+  refit = Refit(samples, 1.0)
+  expect json.decode<Drawing>(curves(refit)).pieces.map(piece => piece.ends_in_corner)
+    == [true, true, true, false]
+  expect report(refit).lines().has("corners: 2 detected, 2 kept")
 }
 
 test "each piece that's saved is three handles" {

@@ -1,6 +1,8 @@
 import vectors { vec2 }
 import ./curve { Cubic }
-import ./drawings { Scribble, Zoom, is_smooth, loops, scribbled, through, traced }
+import ./drawings {
+  Scribble, Zoom, is_smooth, letter_z, loops, polygon, scribbled, through, traced,
+}
 import ./fitter { Fitter }
 import ./measure
 import ./stroke { Point }
@@ -22,9 +24,35 @@ test "any scribble keeps the rules, by an independent measure" (
   expect refit.is_old_valid() and pieces.size <= refit.old_pieces.size
   expect measure.errors(samples, pieces).largest <= 1.0 + 1e-9
   for k in 1..pieces.size {
-    is_pin = samples.any(sample => sample.is_pinned and sample.point == pieces[k].curve.start)
-    expect is_pin or is_smooth(pieces[k - 1].curve, pieces[k].curve)
+    expect refit.corners.joins.has(pieces[k].first)
+      or is_smooth(pieces[k - 1].curve, pieces[k].curve)
   }
+
+  for join in refit.corners.joins { expect pieces.any(piece => piece.first == join) }
+  expect refit.corners.joins.size <= refit.corners.kept + samples.count(sample => sample.is_pinned)
+}
+
+test "a Z is three pieces that meet at its corners" {
+  refit = Refit(traced(151, 0.3, each(0..5), t => polygon(letter_z, t)), 1.0)
+  expect refit.fit.pieces.map(piece => piece.last) == [50, 100, 150]
+  expect refit.old_pieces.size > 3
+}
+
+test "a corner is given up if the old fit does without it" {
+  // The turn is 53 degrees, and the old module rounds it off with a single curve.
+  refit = Refit(through([(0.0, 0.0), (4.0, 2.0), (8.0, 4.0), (12.0, 2.0), (16.0, 0.0)]), 1.0)
+  expect refit.old_pieces.size == 1 and refit.fit.pieces.size == 1
+  expect refit.corners == Corners { detected: 1, kept: 0, joins: Set() }
+}
+
+test "the bluntest corner is the first to be given up" {
+  samples = through([(0.0, 0.0), (4.0, 2.0), (8.0, 4.0), (12.0, 2.0), (16.0, 0.0), (16.0, 20.0)])
+  trail = Trail(samples)
+  detected = corners.detect(trail, 1.0)
+  expect detected == [4, 2]
+  expect search_within(3, trail, 1.0, detected)?.corners == [4, 2]
+  expect search_within(2, trail, 1.0, detected)?.corners == [4]
+  expect search_within(0, trail, 1.0, detected) is none
 }
 
 test "a pin makes a join even on a straight line, and only one where the pen rested" {
