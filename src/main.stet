@@ -6,16 +6,22 @@ import cli
 import io
 import system
 import ./output
+import ./pressure
 import ./refit { Refit }
-import ./stroke { Samples, Tolerance, Unreadable }
+import ./stroke { Pressure, Samples, Tolerance, Unreadable }
 
 // Fits a pen stroke with few smooth curve pieces.
 data Options {
-  file: cli.File?,             // a CSV file with the columns x, y, and optionally pressure and pin
+  file: cli.File?,  // a CSV file with the columns x, y, and optionally pressure and pin
   tolerance: Tolerance = 1.0,  // how far the curve may be from a sample
+  pressure_tolerance: Pressure = 0.02,  // how far the pressure may be from a sample's
 }
 
-Options is cli.Cli { file as "FILE", tolerance as "-t --tolerance DISTANCE" }
+Options is cli.Cli {
+  file as "FILE",
+  tolerance as "-t --tolerance DISTANCE",
+  pressure_tolerance as "-p --pressure-tolerance AMOUNT"
+}
 
 fn read_stroke(file: cli.File?) -> Samples {
   bytes = io.reader_or_stdin(file?.path()).read_all() catch e { fail Unreadable { message: "{e}" } }
@@ -31,11 +37,12 @@ fn main() -> u8 {
   options = cli.read<Options>("fewer-curves") catch e { return cli.report(e) }
   samples = read_stroke(options.file) catch e { return report_error(2, e.message) }
   refit = Refit(samples, options.tolerance)
+  track = pressure.track(refit.fit, options.pressure_tolerance)
 
-  io.write_stdout(output.curves(refit)) catch e {
+  io.write_stdout(output.curves(refit, track)) catch e {
     return report_error(3, "the output is incomplete: {e}")
   }
 
-  io.print_error(output.report(refit))
+  io.print_error(output.report(refit, track))
   0
 }

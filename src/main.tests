@@ -9,13 +9,15 @@ fn refusal(message: Str) -> CommandResult {
   CommandResult { exit_code: 2, stderr: "fewer-curves: {message}\n" }
 }
 
-const line_curves = `{"pieces":[{"points":[[0,0],[2,0],[4,0],[6,0]],"ends_in_corner":false}]}`
+const line_curves = `{"pieces":[{"points":[[0,0],[2,0],[4,0],[6,0]],"ends_in_corner":false}],`
+  + `"pressure":[{"at":0,"pressure":1},{"at":1,"pressure":1}]}`
 
 const line_report = """
   samples: 3
   old fit: 1 piece, 4 handles, largest error 0.0000, mean error 0.0000
   new fit: 1 piece, 4 handles, largest error 0.0000, mean error 0.0000
   corners: 0 detected, 0 kept
+  pressure: 2 stops
   handles saved: 0
   """
 
@@ -32,6 +34,17 @@ test "a wider tolerance allows fewer pieces" with scenarios {
     bumps = "x,y\n0,0\n10,3\n20,0\n30,3\n40,0\n50,3\n60,0\n"
     expect not run_command("", input: bumps).stderr.contains("new fit: 1 piece,")
     expect run_command("-t 5", input: bumps).stderr.contains("new fit: 1 piece,")
+  })
+}
+
+test "a change of pressure adds a stop, and not a piece" with scenarios {
+  with_tool(() => {
+    swell = "x,y,pressure\n0,0,0.2\n3,0,0.5\n6,0,0.2\n"
+    tracked = run_command("", input: swell)
+    expect tracked.stdout.contains(`{"at":0.5,"pressure":0.5}`)
+    expect tracked.stderr.contains("new fit: 1 piece,")
+    expect run_command("-p 0.4", input: swell).stderr.contains("pressure: 2 stops")
+    expect run_command("-p 1.5", input: swell).exit_code == 2
   })
 }
 

@@ -2,18 +2,23 @@
 import json { Json }
 import ./curve { Piece }
 import ./measure
+import ./pressure { Reading }
 import ./refit { Corners, Refit }
 import ./stroke { Point, Samples }
 
 // Numbers are written in full, since rounding could move an end or take a sample out of tolerance.
-pub data Drawing is Json { pieces: List<DrawnPiece> }
+pub data Drawing is Json { pieces: List<DrawnPiece>, pressure: List<Reading> }
 
 // `points` are the start, its handle, the end's handle and the end. Unless a piece ends in a
 // corner, the next one leaves in the direction that it arrived.
 pub data DrawnPiece { points: [[F64; 2]; 4], ends_in_corner: Bool }
 
-pub fn curves(refit: Refit) -> Text {
-  drawing = Drawing { pieces: refit.fit.pieces.map(piece => drawn(piece, refit.corners)) }
+pub fn curves(refit: Refit, track: [Reading]) -> Text {
+  drawing = Drawing {
+    pieces: refit.fit.pieces.map(piece => drawn(piece, refit.corners)),
+    pressure: track,
+  }
+
   json.encode(drawing) + "\n"
 }
 
@@ -27,7 +32,7 @@ fn drawn(piece: Piece, corners: Corners) -> DrawnPiece {
 
 fn pair(point: Point) -> [F64; 2] { [point.x, point.y] }
 
-pub fn report(refit: Refit) -> Text {
+pub fn report(refit: Refit, track: [Reading]) -> Text {
   (samples, pieces) = (refit.fit.samples, refit.fit.pieces)
   verdict = if refit.is_old_valid() { "" } else { " (not valid)" }
   """
@@ -35,6 +40,7 @@ pub fn report(refit: Refit) -> Text {
     old fit{verdict}: {summary(samples, refit.old_pieces)}
     new fit: {summary(samples, pieces)}
     corners: {refit.corners.detected} detected, {refit.corners.kept} kept
+    pressure: {track.size.with_noun("stop", "stops")}
     handles saved: {handles(refit.old_pieces) - handles(pieces)}
     """
 }

@@ -3,7 +3,7 @@ import ./fitter { Fitter }
 
 test "the curves read back exactly" (jots: Scribble) {
   refit = Refit(scribbled(jots, 1.0 / 3.0), 0.1)
-  drawing = json.decode<Drawing>(curves(refit))
+  drawing = json.decode<Drawing>(curves(refit, []))
   expect drawing.pieces.size == refit.fit.pieces.size
   for k, piece in refit.fit.pieces {
     [start, start_handle, end_handle, end] = drawing.pieces[k].points
@@ -18,15 +18,15 @@ test "a piece says whether it ends in a corner, pinned or detected" {
   var samples = traced(151, 0.0, 0, t => polygon(letter_z, t))
   samples[25].is_pinned = true
   refit = Refit(samples, 1.0)
-  expect json.decode<Drawing>(curves(refit)).pieces.map(piece => piece.ends_in_corner)
+  expect json.decode<Drawing>(curves(refit, [])).pieces.map(piece => piece.ends_in_corner)
     == [true, true, true, false]
-  expect report(refit).lines().has("corners: 2 detected, 2 kept")
+  expect report(refit, []).lines().has("corners: 2 detected, 2 kept")
 }
 
 test "each piece that's saved is three handles" {
   refit = Refit(traced(200, 0.5, 1, loops), 1.0)
   saved = refit.old_pieces.size - refit.fit.pieces.size
-  expect saved > 0 and report(refit).lines().has("handles saved: {3 * saved}")
+  expect saved > 0 and report(refit, []).lines().has("handles saved: {3 * saved}")
 }
 
 test "an old fit that misses the stroke is reported with its true error" {
@@ -36,6 +36,6 @@ test "an old fit that misses the stroke is reported with its true error" {
   straight[0].places = [0.0, 0.5, 1.0]
   Fitter.fit_stroke.answer_next(straight)
 
-  expect report(Refit(samples, 1.0)).lines()[1]
+  expect report(Refit(samples, 1.0), []).lines()[1]
     == "old fit (not valid): 1 piece, 4 handles, largest error 5.0000, mean error 1.6667"
 }
