@@ -1,8 +1,9 @@
 // Finds a smooth fit with few pieces for one span of a trail.
 //
 // Trying every pair of spots would take cubic time. So the search starts from any fit, offers joins
-// along each of its pieces, takes the shortest route through those, and repeats while that saves a
-// piece. A round's offers include the joins that it started with, so it never makes the fit worse.
+// along each of its pieces, and takes the shortest route through those. It repeats that while it
+// saves at least 1% of the pieces. A round's offers include the joins that it started with, so it
+// never makes the fit worse.
 import vectors { vec2 }
 import ./curve { Piece }
 import ./fit
@@ -27,7 +28,8 @@ pub fn fewest_pieces(trail: Trail, span: Span, tolerance: Tolerance) -> List<Pie
     legs = route.shortest(search.offers(legs), (from, to) => search.connect(from, to))
       else panic("the last round's route is still on offer")
 
-    if legs.size >= count { break }
+    // In a very long span, rounds could go on saving one piece each, at the cost of the whole span.
+    if 100 * (count - legs.size) < count { break }
   }
 
   legs.map(leg => leg.piece)
