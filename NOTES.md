@@ -20,3 +20,19 @@
 5. The curve is smooth at every join but a pinned or detected corner.
 6. The pressure along the curve is within its own tolerance of how hard I pressed.
 7. The errors that are reported are measured from the curves, and not taken from the fitter.
+
+## Other rules
+- A handle is anything that an artist can drag: each end, each join, and two control points a piece.
+- A sample's reported error is its distance from the nearest point of the piece that stands for it.
+- An old fit that isn't valid is marked so in the report, and the handles saved may then be negative.
+- If the search can't match a valid old fit even with no detected corners, the old fit is the result.
+- A corner is a turn of at least 45 degrees between arms six tolerances long, where the stroke
+  bends the same way by at most a third as much at the arms' ends. So a wider tolerance makes more
+  tight bends into corners, and there's none within an arm's length of an end or a pin.
+- When corners have to be given up, the bluntest go first.
+- Joins are always on samples. Repeats of one position are one spot, so pinning several makes one join.
+- A stroke of one position is one piece of no length. A stroke with no samples is refused.
+- A stroke that ends where it began isn't closed, so its two ends needn't meet smoothly.
+- With no pressure column, the pressure is 1. A blank pressure and an unknown column are refused.
+- Coordinates are from -1e100 to 1e100, and the tolerance from 1e-100 to 1e100, so that their squares
+  fit in a float.
