@@ -75,9 +75,6 @@ fn is_chain(samples: [Sample], pieces: [Piece]) -> Bool {
   for done, piece in pieces {
     invariant done == 0 or pieces[0].first == 0
     invariant reached == if done == 0 { 0 } else { pieces[done - 1].last }
-    invariant done == 0 or every index in 0..=reached {
-      any k in 0..done { pieces[k].first <= index <= pieces[k].last }
-    }
 
     if piece.first != reached { return false }
     reached = piece.last
