@@ -41,8 +41,9 @@ corners and pins, src/search.stet offers many joins and directions, asks the old
 one curve can connect, and takes the shortest route through them (src/route.stet). That's the fewest
 pieces among the joins offered, and not always the fewest possible.
 
-On synthetic handwriting it saves 40% to 75% of the handles, and takes about 0.15 s for 1,000
-samples. A pen that only trembles in place is the slowest case found, at 90 s for 100,000.
+On synthetic handwriting it saves 40% to 75% of the handles, though a simple, clean stroke may have
+none to save. It takes about 0.15 s for 1,000 samples. A pen that only trembles in place is the
+slowest case found, at 90 s for 100,000.
 
 ## What's proved
 Nothing is proved about the C or the search. **These rules are checked on every run,** and it's

@@ -1,11 +1,10 @@
-import arrays
 import vectors { vec2 }
 import ./drawings { through }
 
 fn point(pair: (i8, i8)) -> Point { vec2(F64(pair.0), F64(pair.1)) }
 
 fn cubic(controls: [(i8, i8); 4]) -> Cubic {
-  [start, start_handle, end_handle, end] = arrays.map(controls, point)
+  [start, start_handle, end_handle, end] = controls.map(point) else panic("there are four")
   Cubic { start, start_handle, end_handle, end }
 }
 
