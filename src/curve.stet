@@ -21,6 +21,10 @@ pub fn Cubic.velocity(self, t: F64) -> Point {
     + (@end - @end_handle) * (3.0 * t * t)
 }
 
+pub fn Cubic.reversed(self) -> Cubic {
+  Cubic { start: @end, start_handle: @end_handle, end_handle: @start_handle, end: @start }
+}
+
 // Returns the stretch between two parameters, as a curve of its own.
 pub fn Cubic.part(self, from: F64, to: F64) -> Cubic {
   (start, end, third) = (@at(from), @at(to), (to - from) / 3.0)

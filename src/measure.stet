@@ -25,9 +25,15 @@ pub fn errors(samples: Samples, pieces: [Piece]) -> Errors {
   Errors { largest, mean: total / F64(samples.size) }
 }
 
-// The nearest point is an end of the curve, or a place where the squared distance stops falling.
+// Far from 0, a polynomial's large terms cancel and leave little but rounding. So each half of the
+// curve is measured from its own end.
 fn distance_to(curve: Cubic, point: Point) -> F64 {
-  var nearest = min((curve.start - point).length(), (curve.end - point).length())
+  min(distance_to_first_half(curve, point), distance_to_first_half(curve.reversed(), point))
+}
+
+// The nearest point is an end of that half, or a place where the squared distance stops falling.
+fn distance_to_first_half(curve: Cubic, point: Point) -> F64 {
+  var nearest = min((curve.start - point).length(), (curve.at(0.5) - point).length())
   for t in sign_changes(slope_of_distance(curve, point)) {
     nearest = min(nearest, (curve.at(t) - point).length())
   }
@@ -55,14 +61,14 @@ fn slope_of_distance(curve: Cubic, point: Point) -> [F64; 6] {
   product
 }
 
-// Returns where a polynomial changes sign between 0 and 1, in order. It can do so only once between
-// two of its turning points, so none is missed, however close together they are.
+// Returns where a polynomial changes sign between 0 and 0.5, in order. It can do so only once
+// between two of its turning points, so none is missed, however close together they are.
 fn sign_changes(polynomial: [F64]) -> List<F64> {
   if polynomial.size < 2 { return [] }
 
   derivative = List.filled_by(polynomial.size - 1, i => F64(i + 1) * polynomial[i + 1])
   var roots = List<F64>(), low = 0.0
-  for high in sign_changes(derivative) + [1.0] {
+  for high in sign_changes(derivative) + [0.5] {
     if is_negative_at(polynomial, low) != is_negative_at(polynomial, high) {
       roots.push(bisect(polynomial, low, high))
     }

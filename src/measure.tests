@@ -38,3 +38,17 @@ test "a sample that no piece stands for has an infinite error" {
   curve = cubic([(0, 0), (3, 0), (6, 0), (9, 0)])
   expect errors(samples, [Piece { first: 1, last: 7, curve, places: [] }]).largest == F64.infinity()
 }
+
+// The old module fitted this to a pen that jumped and then barely moved, with a tolerance of 0.001.
+test "a long handle doesn't blur the distance at the curve's other end" {
+  (start, end) = (vec2(92.7852738077, -166.4941183275), vec2(1552.8215219458, 1506.5231309676))
+  (far, near) = (vec2(176757738.98624855, 160180614.14653164), vec2(1565.8473625706, 577.14564069))
+  curve = each(
+    Cubic { start, start_handle: far, end_handle: near, end },
+    Cubic { start: end, start_handle: near, end_handle: far, end: start },
+  )
+
+  t = each(1e-7, 1.5e-6, 1e-4, 0.5)
+  expect distance_to(curve, curve.at(t)) < 1e-6
+  expect distance_to(curve, curve.at(1.0 - t)) < 1e-6
+}
