@@ -8,7 +8,7 @@ const concentration = 3.0  // A corner turns this many times as far as the trail
 
 // `before` and `after` are the spots at the ends of its two arms. The angle is in degrees, and its
 // sign says which way the trail turns.
-data Turn { before: Int, at: Int, after: Int, angle: F64 }
+data Turn { span: Span, before: Int, at: Int, after: Int, angle: F64 }
 
 // Returns the spots of the corners that aren't pinned, sharpest first.
 pub fn detect(trail: Trail, tolerance: Tolerance) -> List<Int> {
@@ -17,7 +17,7 @@ pub fn detect(trail: Trail, tolerance: Tolerance) -> List<Int> {
   for span in trail.spans(Set()) {
     for at in span.first..span.last {
       turn = turn_at(trail, span, at, arm) else continue
-      if is_deliberate(trail, span, turn, arm) { turns.push(turn) }
+      if is_deliberate(trail, turn, arm) { turns.push(turn) }
     }
   }
 
@@ -26,7 +26,8 @@ pub fn detect(trail: Trail, tolerance: Tolerance) -> List<Int> {
   for turn in turns.sorted_by(turn => -turn.angle.abs()) {
     if is_on_arm[turn.at] { continue }
     corner = tip(trail, turn)
-    if not is_on_arm[corner] { corners.push(corner) }
+    has_arms = turn_at(trail, turn.span, corner, arm) is not none
+    if has_arms and not is_on_arm[corner] { corners.push(corner) }
     for at in turn.before + 1..turn.after { is_on_arm[at] = true }
   }
 
@@ -38,16 +39,16 @@ fn turn_at(trail: Trail, span: Span, at: Int, arm: F64) -> Turn? {
   before = try trail.spot_at_distance(at, span.first, arm)
   after = try trail.spot_at_distance(at, span.last, arm)
   angle = degrees_between(trail.direction(before, at), trail.direction(at, after))
-  Turn { before, at, after, angle }
+  Turn { span, before, at, after, angle }
 }
 
 // A small loop turns sharply too, but it goes on turning the same way at the ends of the arms.
-fn is_deliberate(trail: Trail, span: Span, turn: Turn, arm: F64) -> Bool {
+fn is_deliberate(trail: Trail, turn: Turn, arm: F64) -> Bool {
   if turn.angle.abs() < least_turn { return false }
 
   // Traveled backward, the same bend has the opposite sign.
-  bend_before = -bend_beyond(trail, turn.at, turn.before, span.first, arm)
-  bend_after = bend_beyond(trail, turn.at, turn.after, span.last, arm)
+  bend_before = -bend_beyond(trail, turn.at, turn.before, turn.span.first, arm)
+  bend_after = bend_beyond(trail, turn.at, turn.after, turn.span.last, arm)
   [bend_before, bend_after].all(bend => {
     concentration * bend * turn.angle.sign() <= turn.angle.abs()
   })

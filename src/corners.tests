@@ -57,3 +57,17 @@ test "a pin beside a corner takes its place" {
   samples[each(48, 50, 52)].is_pinned = true
   expect corners_of(samples) == []
 }
+
+// From a little before the tip, there's room for an arm that cuts across such a hook.
+test "a hook that's shorter than an arm isn't a corner, at an end or at a pin" {
+  length = each(4.5, 5.5, 6.0)
+  line = traced(101, 0.0, 0, t => vec2(50.0 * t, 0.0))
+  var samples = line + traced(13, 0.0, 0, t => vec2(50.0, length * t))[1..]
+  if each(false, true) {
+    samples[samples.size - 1].is_pinned = true
+    samples += through([(50.0, 50.0)])
+  }
+
+  count = if length < 6.0 { 0 } else { 1 }
+  expect corners_of(samples).size == count and corners_of(samples.reversed()).size == count
+}
