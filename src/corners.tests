@@ -1,6 +1,6 @@
 import math { tau }
 import vectors { vec2 }
-import ./drawings { letter_z, loops, polygon, through, traced, wave }
+import ./drawings { Scribble, Zoom, letter_z, loops, polygon, scribbled, through, traced, wave }
 import ./stroke { Samples }
 
 fn corners_of(samples: Samples) -> List<Int> { detect(Trail(samples), 1.0) }
@@ -70,4 +70,46 @@ test "a hook that's shorter than an arm isn't a corner, at an end or at a pin" {
 
   count = if length < 6.0 { 0 } else { 1 }
   expect corners_of(samples).size == count and corners_of(samples.reversed()).size == count
+}
+
+// Has a sample only where it turns. Each leg is a turn in degrees, and then a length.
+fn walked(legs: [(F64, F64)]) -> Samples {
+  var points: List<(F64, F64)> = [(0.0, 0.0)], degrees = 0.0
+  for (turn, length) in legs {
+    degrees += turn
+    (x, y) = points[points.size - 1]
+    points.push((x + length * degrees.to_radians().cos(), y + length * degrees.to_radians().sin()))
+  }
+
+  through(points)
+}
+
+test "a corner turns at least 45 degrees" {
+  side = each(1.0, -1.0)
+  expect corners_of(walked([(0.0, 50.0), (45.01 * side, 50.0)])) == [1]
+  expect corners_of(walked([(0.0, 50.0), (44.99 * side, 50.0)])) == []
+}
+
+test "an arm is six tolerances long, whatever the tolerance" {
+  tolerance = each(0.001, 0.3, 1.0, 2.5, 1000.0)
+  (enough, too_short) = (6.01 * tolerance, 5.99 * tolerance)
+  expect detect(Trail(walked([(0.0, enough), (90.0, enough)])), tolerance) == [1]
+  expect detect(Trail(walked([(0.0, too_short), (90.0, enough)])), tolerance) == []
+  expect detect(Trail(walked([(0.0, enough), (90.0, too_short)])), tolerance) == []
+}
+
+// The turn is 90 degrees. Half an arm beyond the bend is enough to tell it by.
+test "a stroke may bend on by a third of a corner's turn, and back by more" {
+  (bend, is_corner) = each((29.9, true), (30.1, false), (-44.0, true))
+  (side, beyond) = (each(1.0, -1.0), each(3.1, 50.0))
+  samples = walked([(0.0, 50.0), (90.0 * side, 7.0), (bend * side, beyond)])
+  expect corners_of(samples).has(1) == is_corner
+  expect corners_of(samples.reversed()).has(2) == is_corner
+}
+
+// A power of two scales a float with no rounding.
+test "the corners don't depend on the stroke's units" (jots: Scribble, zoom: Zoom) {
+  scale = each(1.0 / 1024.0, 4.0, 1024.0)
+  expect detect(Trail(scribbled(jots, zoom.cell_size * scale)), scale)
+    == corners_of(scribbled(jots, zoom.cell_size))
 }
