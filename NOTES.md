@@ -9,6 +9,8 @@
   missing a corner that nobody pinned.
 - **What if a detected corner would cost more pieces than the old fit has?** Rule 4 wins, and the
   corner is given up. A pinned corner never is.
+- **What if the search can't match a valid old fit that has a kink?** No result could keep both rules
+  4 and 5, so the program stops and writes nothing. legacy/ makes no kinks, but the real module may.
 - **May pressure add pieces?** Here it never does, since that could break rule 4. It has a track of
   its own along the curve, whose stops are reported but aren't counted as handles.
 
@@ -29,6 +31,9 @@
 - A corner is a turn of at least 45 degrees between arms six tolerances long, where the stroke
   bends the same way by at most a third as much at the arms' ends. So a wider tolerance makes more
   tight bends into corners, and there's none within an arm's length of an end or a pin.
+- A join is smooth if its two handles are in line to a millionth of a radian, plus what rounding
+  their coordinates could turn them. So a piece that's shorter than about a billionth of its
+  coordinates, or than 1e-144, may have a handle that's askew or has no length.
 - When corners have to be given up, the bluntest go first.
 - Joins are always on samples. Repeats of one position are one spot, so pinning several makes one join.
 - A stroke of one position is one piece of no length. A stroke with no samples is refused.

@@ -1,12 +1,14 @@
 // A finished curve. Nothing can be proved about the C that proposes its pieces, so they're checked
 // here, and the claims say that no Fit can skip the check.
 import ./curve { Piece }
+import ./smooth { is_smooth_join }
 import ./stroke { Point, Sample, Samples, Tolerance }
 
 pub type Fit {
   pub readonly samples: Samples,
   pub readonly tolerance: Tolerance,
   pub readonly pieces: List<Piece>,
+  pub readonly corners: Set<Size>,  // The samples of its corners, other than the pinned ones.
 }
   claim @pieces.size > 0
 
@@ -29,6 +31,17 @@ pub type Fit {
   // Neighboring pieces share an endpoint.
   claim every k in 1..@pieces.size { @pieces[k - 1].curve.end == @pieces[k].curve.start }
 
+  // They meet smoothly, except at a corner or a pin.
+  claim every k in 1..@pieces.size {
+    is_smooth_join(@pieces[k - 1].curve, @pieces[k].curve)
+      or is_corner(@samples, @corners, @pieces[k].first)
+  }
+
+  // Each of its corners is a join.
+  claim every corner in @corners {
+    any k in 1..@pieces.size { @pieces[k].first == corner }
+  }
+
 spec fn passes_near(piece: Piece, index: Int, point: Point, tolerance: F64) -> Bool {
   piece.places.get(index - piece.first) is some(t)
     and 0.0 <= t <= 1.0
@@ -40,18 +53,74 @@ spec fn has_end_at(piece: Piece, point: Point) -> Bool {
 }
 
 // Returns none unless the pieces keep all of a Fit's rules.
-pub fn Fit.checked(take samples: Samples, tolerance: Tolerance, take pieces: List<Piece>) -> Fit? {
-  claim (result is not none) == old is_valid(samples, tolerance, pieces)
+pub fn Fit.checked(
+  take samples: Samples,
+  tolerance: Tolerance,
+  take pieces: List<Piece>,
+  take corners: Set<Size>,
+) -> Fit? {
+  claim (result is not none)
+    == old (is_valid(samples, tolerance, pieces) and has_right_joins(samples, pieces, corners))
+
   claim if result is some(fit) {
     identical(fit.samples, old samples)
       and identical(fit.tolerance, tolerance)
       and identical(fit.pieces, old pieces)
+      and identical(fit.corners, old corners)
   }
 
   if not is_valid(samples, tolerance, pieces) { return none }
-  Fit { samples, tolerance, pieces }
+  if not has_right_joins(samples, pieces, corners) { return none }
+  Fit { samples, tolerance, pieces, corners }
 }
 
+// Whether a piece is followed by one that may set off in another direction.
+pub fn Fit.ends_in_corner(self, index: Size) -> Bool {
+  index + 1 < @pieces.size and is_corner(@samples, @corners, @pieces[index + 1].first)
+}
+
+fn has_right_joins(samples: [Sample], pieces: [Piece], corners: Set<Size>) -> Bool {
+  are_joins(corners, pieces) and every k in 1..pieces.size {
+    is_smooth_join(pieces[k - 1].curve, pieces[k].curve)
+      or is_corner(samples, corners, pieces[k].first)
+  }
+}
+
+fn are_joins(corners: Set<Size>, pieces: [Piece]) -> Bool {
+  claim if result {
+    every corner in corners {
+      any k in 1..pieces.size { pieces[k].first == corner }
+    }
+  }
+
+  var joins = Set<Size>()
+  for done in 1..pieces.size {
+    invariant every join in joins {
+      any k in 1..pieces.size { pieces[k].first == join }
+    }
+
+    joins.add(pieces[done].first)
+  }
+
+  corners.all(corner => joins.has(corner))
+}
+
+// Where the pen rested, the join is on the first sample, and the pin may be on a later one.
+fn is_corner(samples: [Sample], corners: Set<Size>, at: Size) -> Bool {
+  claim if result {
+    corners.has(at)
+      or any sample in samples { sample.is_pinned and sample.point == samples[at].point }
+  }
+
+  for index in at..samples.size {
+    if samples[index].point != samples[at].point { break }
+    if samples[index].is_pinned { return true }
+  }
+
+  corners.has(at)
+}
+
+// This is all that's asked of an old fit, so it leaves out how the pieces meet.
 pub fn is_valid(samples: [Sample], tolerance: F64, pieces: [Piece]) -> Bool {
   is_chain(samples, pieces) and pieces.all(piece => is_faithful(samples, tolerance, piece))
 }

@@ -18,15 +18,15 @@ fn two_lines() -> List<Piece> {
 }
 
 test "a sample may be at the tolerance, but not beyond it" {
-  expect Fit.checked(elbow(), 1.0, two_lines()) is not none
-  expect Fit.checked(elbow(), 0.999, two_lines()) is none
+  expect Fit.checked(elbow(), 1.0, two_lines(), Set.of([2])) is not none
+  expect Fit.checked(elbow(), 0.999, two_lines(), Set.of([2])) is none
 }
 
 test "a pin is kept only by a join or an end" {
   pinned = each(0..5)
   var samples = elbow()
   samples[pinned].is_pinned = true
-  expect (Fit.checked(samples, 1.0, two_lines()) is not none) == (pinned % 2 == 0)
+  expect (Fit.checked(samples, 1.0, two_lines(), Set.of([2])) is not none) == (pinned % 2 == 0)
 }
 
 type Damage =
@@ -59,5 +59,20 @@ test "a damaged fit is refused" {
     :no_pieces => pieces.clear()
   }
 
-  expect Fit.checked(elbow(), 100.0, pieces) is none
+  // Every join is a corner, so that nothing but the damage is wrong.
+  corners = Set.of(pieces.map(piece => piece.first).filter(first => first > 0))
+  expect Fit.checked(elbow(), 100.0, pieces, corners) is none
+}
+
+test "a sharp join is refused, unless it's a corner or is pinned" {
+  expect Fit.checked(elbow(), 1.0, two_lines(), Set()) is none
+
+  pinned = each(0, 2, 4)
+  var samples = elbow()
+  samples[pinned].is_pinned = true
+  expect (Fit.checked(samples, 1.0, two_lines(), Set()) is not none) == (pinned == 2)
+}
+
+test "a corner that isn't a join is refused" {
+  expect Fit.checked(elbow(), 1.0, two_lines(), Set.of([2, each(0, 1, 3, 4, 9)])) is none
 }

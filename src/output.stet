@@ -1,9 +1,10 @@
 // What the command writes: the curves as JSON, and a report for a person.
 import json { Json }
 import ./curve { Piece }
+import ./fit { Fit }
 import ./measure
 import ./pressure { Reading }
-import ./refit { Corners, Refit }
+import ./refit { Refit }
 import ./stroke { Point, Samples }
 
 // Numbers are written in full, since rounding could move an end or take a sample out of tolerance.
@@ -15,18 +16,18 @@ pub data DrawnPiece { points: [[F64; 2]; 4], ends_in_corner: Bool }
 
 pub fn curves(refit: Refit, track: [Reading]) -> Text {
   drawing = Drawing {
-    pieces: refit.fit.pieces.map(piece => drawn(piece, refit.corners)),
+    pieces: List.filled_by(refit.fit.pieces.size, index => drawn(refit.fit, index)),
     pressure: track,
   }
 
   json.encode(drawing) + "\n"
 }
 
-fn drawn(piece: Piece, corners: Corners) -> DrawnPiece {
-  curve = piece.curve
+fn drawn(fit: Fit, index: Size) -> DrawnPiece {
+  curve = fit.pieces[index].curve
   DrawnPiece {
     points: [pair(curve.start), pair(curve.start_handle), pair(curve.end_handle), pair(curve.end)],
-    ends_in_corner: corners.joins.has(piece.last),
+    ends_in_corner: fit.ends_in_corner(index),
   }
 }
 
@@ -39,7 +40,7 @@ pub fn report(refit: Refit, track: [Reading]) -> Text {
     samples: {samples.size}
     old fit{verdict}: {summary(samples, refit.old_pieces)}
     new fit: {summary(samples, pieces)}
-    corners: {refit.corners.detected} detected, {refit.corners.kept} kept
+    corners: {refit.detected.size} detected, {refit.fit.corners.size} kept
     pressure: {track.size.with_noun("stop", "stops")}
     handles saved: {handles(refit.old_pieces) - handles(pieces)}
     """

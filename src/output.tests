@@ -1,4 +1,4 @@
-import ./drawings { Jot, Scribble, letter_z, loops, polygon, scribbled, traced }
+import ./drawings { Jot, Scribble, letter_z, loops, polygon, scribbled, through, traced }
 import ./fitter { Fitter }
 
 test "the curves read back exactly" (jots: Scribble) {
@@ -38,4 +38,9 @@ test "an old fit that misses the stroke is reported with its true error" {
 
   expect report(Refit(samples, 1.0), []).lines()[1]
     == "old fit (not valid): 1 piece, 4 handles, largest error 5.0000, mean error 1.6667"
+}
+
+test "a corner that's given up is reported as detected, and not as kept" {
+  samples = through([(0.0, 0.0), (4.0, 2.0), (8.0, 4.0), (12.0, 2.0), (16.0, 0.0)])
+  expect report(Refit(samples, 1.0), []).lines().has("corners: 1 detected, 0 kept")
 }

@@ -10,19 +10,18 @@ import ./trail { Trail }
 pub type Refit {
   pub readonly fit: Fit,
   pub readonly old_pieces: List<Piece>,
-  pub readonly corners: Corners,
+  pub readonly detected: List<Size>,  // The samples of the corners that were detected.
 }
   // The result never has more pieces than a valid old fit.
   claim if is_valid(@fit.samples, @fit.tolerance, @old_pieces) {
     @fit.pieces.size <= @old_pieces.size
   }
 
-// How many corners were detected, and how many of those the fit has. `joins` has the samples where
-// the fit may turn sharply, which are those corners and the pins.
-pub data Corners { detected: Size, kept: Size, joins: Set<Size> }
+  // It has no corners of its own making.
+  claim every corner in @fit.corners { @detected.has(corner) }
 
-// Pieces, and the detected corners at which they were cut.
-data Proposal { pieces: List<Piece>, corners: List<Int> }
+// Pieces, and how many of the detected corners they were cut at, starting with the sharpest.
+data Proposal { pieces: List<Piece>, kept: Size }
 
 pub fn Refit.new(samples: Samples, tolerance: Tolerance) -> Refit {
   claim identical(result.fit.samples, samples) and identical(result.fit.tolerance, tolerance)
@@ -30,21 +29,19 @@ pub fn Refit.new(samples: Samples, tolerance: Tolerance) -> Refit {
   trail = Trail(samples)
   old_pieces = old_fit(samples, trail, tolerance)
   budget: Int? = if is_valid(samples, tolerance, old_pieces) { old_pieces.size } else { none }
-  detected = corners.detect(trail, tolerance)
+  corner_spots = corners.detect(trail, tolerance)
 
   // The search tries only some headings, so now and then the old rule is luckier.
-  proposal = search_within(budget, trail, tolerance, detected)
-    else Proposal { pieces: old_pieces, corners: [] }
+  proposal = search_within(budget, trail, tolerance, corner_spots)
+    else Proposal { pieces: old_pieces, kept: 0 }
 
-  fit = Fit.checked(samples, tolerance, proposal.pieces)
-    else panic("the search checks each piece that it uses")
+  detected = corner_spots.map(spot => trail.first_sample(spot))
+  fit = Fit.checked(samples, tolerance, proposal.pieces, Set.of(detected[..proposal.kept]))
+    else panic(
+      "each piece has been checked, and the fitter keeps to the directions that it's given"
+    )
 
-  joins = Set.of(trail.spans(Set.of(proposal.corners))[1..].map(span => trail.sample_range(span).0))
-  Refit {
-    fit,
-    old_pieces,
-    corners: Corners { detected: detected.size, kept: proposal.corners.size, joins },
-  }
+  Refit { fit, old_pieces, detected }
 }
 
 pub fn Refit.is_old_valid(self) -> Bool { is_valid(@fit.samples, @fit.tolerance, @old_pieces) }
@@ -72,7 +69,7 @@ fn search_within(budget: Int?, trail: Trail, tolerance: Tolerance, detected: [In
       .map(piece => trail.over_samples(piece))
 
     is_too_many = budget is some(most) and pieces.size > most
-    if not is_too_many { return Proposal { pieces, corners: kept } }
+    if not is_too_many { return Proposal { pieces, kept: kept.size } }
     if kept.is_empty() { return none }
     given_up = min(max(2 * given_up, 1), detected.size)
   }

@@ -1,3 +1,5 @@
+import sim
+import tasks
 import vectors { vec2 }
 import ./curve { Cubic }
 import ./drawings {
@@ -23,13 +25,29 @@ test "any scribble keeps the rules, by an independent measure" (
 
   expect refit.is_old_valid() and pieces.size <= refit.old_pieces.size
   expect measure.errors(samples, pieces).largest <= 1.0 + 1e-9
+
+  var corner_joins = List<Size>()
   for k in 1..pieces.size {
-    expect refit.corners.joins.has(pieces[k].first)
-      or is_smooth(pieces[k - 1].curve, pieces[k].curve)
+    if refit.fit.ends_in_corner(k - 1) {
+      corner_joins.push(pieces[k].first)
+    } else {
+      expect is_smooth(pieces[k - 1].curve, pieces[k].curve)
+    }
   }
 
-  for join in refit.corners.joins { expect pieces.any(piece => piece.first == join) }
-  expect refit.corners.joins.size <= refit.corners.kept + samples.count(sample => sample.is_pinned)
+  expect corner_joins == (pinned_joins(samples) + refit.detected[..refit.fit.corners.size]).sorted()
+}
+
+// Returns the first sample of each rest that has a pin, other than at the stroke's ends.
+fn pinned_joins(samples: Samples) -> List<Size> {
+  var joins = List<Size>(), first = 0
+  for index in 1..samples.size {
+    if samples[index].point == samples[first].point { continue }
+    if first > 0 and samples[first..index].any(sample => sample.is_pinned) { joins.push(first) }
+    first = index
+  }
+
+  joins
 }
 
 test "a Z is three pieces that meet at its corners" {
@@ -42,7 +60,7 @@ test "a corner is given up if the old fit does without it" {
   // The turn is 53 degrees, and the old module rounds it off with a single curve.
   refit = Refit(through([(0.0, 0.0), (4.0, 2.0), (8.0, 4.0), (12.0, 2.0), (16.0, 0.0)]), 1.0)
   expect refit.old_pieces.size == 1 and refit.fit.pieces.size == 1
-  expect refit.corners == Corners { detected: 1, kept: 0, joins: Set() }
+  expect refit.detected == [2] and refit.fit.corners.is_empty()
 }
 
 test "the bluntest corner is the first to be given up" {
@@ -50,8 +68,9 @@ test "the bluntest corner is the first to be given up" {
   trail = Trail(samples)
   detected = corners.detect(trail, 1.0)
   expect detected == [4, 2]
-  expect search_within(3, trail, 1.0, detected)?.corners == [4, 2]
-  expect search_within(2, trail, 1.0, detected)?.corners == [4]
+  expect search_within(3, trail, 1.0, detected)?.kept == 2
+  expect search_within(2, trail, 1.0, detected)?.kept == 1
+  expect search_within(2, trail, 1.0, detected)?.pieces.map(piece => piece.last) == [4, 5]
   expect search_within(0, trail, 1.0, detected) is none
 }
 
@@ -82,6 +101,36 @@ test "a valid old fit is kept if the search can't match it" {
   }
 }
 
+test "an old fit that's kept is smooth, and has none of the corners that were detected" {
+  samples = traced(151, 0.0, 0, t => polygon(letter_z, t))
+  with Fitter = NeighborsOnly { old_answer: fitter.old_pieces(samples, 1.0) } {
+    refit = Refit(samples, 1.0)
+    pieces = refit.fit.pieces
+    expect pieces == refit.old_pieces
+
+    // It has a join at each of them, but rounds it off.
+    expect refit.detected.sorted() == [50, 100] and refit.fit.corners.is_empty()
+    expect refit.detected.all(corner => pieces.any(piece => piece.first == corner))
+    for k in 1..pieces.size {
+      expect is_smooth(pieces[k - 1].curve, pieces[k].curve) and not refit.fit.ends_in_corner(k - 1)
+    }
+  }
+}
+
+// With no old fit, the search's kinked pieces would be the result. With one, its own would be.
+test "a fitter that ignores its directions stops the program, in either fit" {
+  samples = through([(0.0, 0.0), (10.0, 0.0), (20.0, 5.0)])
+  straight = fitter.old_pieces(samples[..2], 1.0)
+    + fitter.old_pieces(samples[1..], 1.0).map(piece => Piece { ..piece, first: 1, last: 2 })
+
+  old_answer = if each(false, true) { straight } else { [] }
+  expect is_valid(samples, 1.0, straight)
+  sim.allow_panics(1)
+  with Fitter = NeighborsOnly { old_answer } {
+    expect tasks.isolated(() => Refit(samples, 1.0)) fails tasks.StopReport { .. }
+  }
+}
+
 type NeighborsOnly { old_answer: List<Piece> }
 
 NeighborsOnly is Fitter {
@@ -100,4 +149,14 @@ test "the extremes of size and tolerance are fitted" (jots: Scribble) {
   tolerance = each(1e-100, 1.0, 1e100)
   refit = Refit(scribbled(jots, cell_size), tolerance)
   expect refit.is_old_valid() and refit.fit.pieces.size <= refit.old_pieces.size
+}
+
+// Floats near 1e16 are 2 apart, so handles there are rounded askew, or away altogether.
+test "rounding isn't taken for a kink in either fit" (jots: Scribble, zoom: Zoom) {
+  var samples = scribbled(jots, zoom.cell_size)
+  offset = each(1e9, 1e13, 1e15, 1e16, 1e17)
+  for edit sample in samples { sample.point += vec2(offset, -offset) }
+
+  refit = Refit(samples, each(1e-6, 1.0))
+  expect Fit.checked(samples, refit.fit.tolerance, refit.old_pieces, Set()) is not none
 }

@@ -12,7 +12,7 @@ fn fitted(samples: Samples) -> List<Piece> {
 test "any scribble gets a valid fit whose joins are all smooth" (jots: Scribble, zoom: Zoom) {
   samples = scribbled(jots, zoom.cell_size)
   pieces = fitted(samples)
-  expect Fit.checked(samples, 1.0, pieces) is not none
+  expect Fit.checked(samples, 1.0, pieces, Set()) is not none
   for k in 1..pieces.size { expect is_smooth(pieces[k - 1].curve, pieces[k].curve) }
 }
 

@@ -32,6 +32,8 @@ pub fn Trail.new(samples: Samples) -> Trail {
 
 pub fn Trail.point(self, at: Int) -> Point { @spots[at].point }
 
+pub fn Trail.first_sample(self, at: Int) -> Size { @first_samples[at] }
+
 // Cuts the trail at its pins, and at these other spots.
 pub fn Trail.spans(self, cuts: Set<Int>) -> List<Span> {
   var spans = List<Span>(), first = 0
