@@ -12,6 +12,11 @@ pub type Fit {
 }
   claim @pieces.size > 0
 
+  // The pieces take the samples in turn, and each passes its own in order.
+  claim @pieces[0].first == 0 and @pieces[@pieces.size - 1].last == @samples.size - 1
+  claim every k in 1..@pieces.size { @pieces[k - 1].last == @pieces[k].first }
+  claim every piece in @pieces { follows_in_order(piece, @samples, @tolerance) }
+
   // Every sample is within the tolerance of a point on the curve.
   claim every index, sample in @samples {
     any piece in @pieces { passes_near(piece, index, sample.point, @tolerance) }
@@ -42,7 +47,16 @@ pub type Fit {
     any k in 1..@pieces.size { @pieces[k].first == corner }
   }
 
-spec fn passes_near(piece: Piece, index: Int, point: Point, tolerance: F64) -> Bool {
+spec fn follows_in_order(piece: Piece, samples: [Sample], tolerance: F64) -> Bool {
+  piece.first <= piece.last < samples.size
+    and piece.places.size == piece.last - piece.first + 1
+    and (every i in 1..piece.places.size { piece.places[i - 1] <= piece.places[i] })
+    and every index in piece.first..=piece.last {
+      passes_near(piece, index, samples[index].point, tolerance)
+    }
+}
+
+pub spec fn passes_near(piece: Piece, index: Int, point: Point, tolerance: F64) -> Bool {
   piece.places.get(index - piece.first) is some(t)
     and 0.0 <= t <= 1.0
     and (piece.curve.at(t) - point).length() <= tolerance
@@ -161,11 +175,7 @@ pub fn is_faithful(samples: [Sample], tolerance: F64, piece: Piece) -> Bool {
       and piece.curve.end == samples[piece.last].point
   }
 
-  claim if result {
-    every index in piece.first..=piece.last {
-      passes_near(piece, index, samples[index].point, tolerance)
-    }
-  }
+  claim if result { follows_in_order(piece, samples, tolerance) }
 
   claim if result {
     every index in piece.first..=piece.last {
@@ -182,6 +192,9 @@ pub fn is_faithful(samples: [Sample], tolerance: F64, piece: Piece) -> Bool {
 
   var previous = 0.0
   for offset, t in piece.places {
+    invariant offset == 0 or identical(previous, piece.places[offset - 1])
+    invariant every i in 1..offset { piece.places[i - 1] <= piece.places[i] }
+
     sample = samples[piece.first + offset]
     is_near = 0.0 <= t <= 1.0 and (curve.at(t) - sample.point).length() <= tolerance
     if not is_near or t < previous { return false }
