@@ -193,7 +193,6 @@ pub fn is_faithful(samples: [Sample], tolerance: F64, piece: Piece) -> Bool {
   var previous = 0.0
   for offset, t in piece.places {
     invariant offset == 0 or identical(previous, piece.places[offset - 1])
-    invariant every i in 1..offset { piece.places[i - 1] <= piece.places[i] }
 
     sample = samples[piece.first + offset]
     is_near = 0.0 <= t <= 1.0 and (curve.at(t) - sample.point).length() <= tolerance

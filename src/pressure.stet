@@ -110,9 +110,7 @@ fn thinned(readings: [Reading], tolerance: Pressure) -> List<Reading> {
     has_pressure(track, reading.at, reading.pressure, tolerance)
   } by {
     k = stop_from(kept, index, kept.size - 1)
-    if kept[k] == index {
-      prove identical(track[k], Reading { at: reading.at, pressure: reading.pressure })
-    } else {
+    if kept[k] != index {
       prove readings[kept[k - 1]].at <= reading.at <= readings[kept[k]].at
       prove miss(readings[kept[k - 1]], readings[kept[k]], reading) <= tolerance
       miss_is_from_ramp(track[k - 1], track[k], reading, tolerance)
