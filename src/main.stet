@@ -23,6 +23,26 @@ Options is cli.Cli {
   pressure_tolerance as "-p --pressure-tolerance AMOUNT"
 }
 
+// The curves are for the stroke that was read, at the two tolerances that the user gave.
+claim before output.curves(refit, track) {
+  any cli.read<Options>(_, _, _, _, _) returned options {
+    identical(refit.fit.tolerance, options.tolerance)
+      and pressure.is_track_of(track, refit.fit, options.pressure_tolerance)
+      and any read_stroke(_) returned samples { identical(refit.fit.samples, samples) }
+  }
+}
+
+// They're what's written, and what the report is about.
+claim before io.write_stdout(bytes) {
+  any output.curves(_, _) returned text { bytes == text.bytes }
+}
+
+claim before output.report(refit, track) {
+  any output.curves(written, written_track) returned _ {
+    identical(refit, written) and identical(track, written_track)
+  }
+}
+
 fn read_stroke(file: cli.File?) -> Samples {
   bytes = io.reader_or_stdin(file?.path()).read_all() catch e { fail Unreadable { message: "{e}" } }
   text = bytes.utf8() else fail Unreadable { message: "the stroke isn't UTF-8 text" }

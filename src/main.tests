@@ -37,6 +37,32 @@ test "a wider tolerance allows fewer pieces" with scenarios {
   })
 }
 
+// One cubic can't wave twenty times, so at best it runs down the zigzag's middle.
+test "a tolerance is used as it's given, however tight or wide" with scenarios {
+  size = each(1e-9, 0.01, 1e6)
+  zigzag = "x,y\n" + List.filled_by(41, i => "{F64(20 * i) * size},{F64(i % 2) * size}\n").join("")
+  with_tool(() => {
+    expect run_command("-t {1.1 * size}", input: zigzag).stderr.contains("new fit: 1 piece,")
+    tight = run_command("-t {0.45 * size}", input: zigzag)
+    expect tight.exit_code == 0 and not tight.stderr.contains("new fit: 1 piece,")
+  })
+}
+
+test "a pressure tolerance is used as it's given, and is otherwise 0.02" with scenarios {
+  (option, peak, stops) = each(
+    ("-p 0", 1e-9, 3),
+    ("-p 0.001", 0.0011, 3),
+    ("-p 0.001", 0.0009, 2),
+    ("", 0.021, 3),
+    ("", 0.019, 2),
+  )
+
+  with_tool(() => {
+    swell = "x,y,pressure\n0,0,0\n3,0,{peak}\n6,0,0\n"
+    expect run_command(option, input: swell).stderr.contains("pressure: {stops} stops")
+  })
+}
+
 test "a change of pressure adds a stop, and not a piece" with scenarios {
   with_tool(() => {
     swell = "x,y,pressure\n0,0,0.2\n3,0,0.5\n6,0,0.2\n"

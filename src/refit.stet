@@ -2,7 +2,7 @@
 import ./corners
 import ./curve { Piece }
 import ./fit { Fit, is_valid }
-import ./fitter
+import ./fitter { Fitter }
 import ./search
 import ./stroke { Samples, Tolerance }
 import ./trail { Trail }
@@ -25,6 +25,9 @@ data Proposal { pieces: List<Piece>, kept: Size }
 
 pub fn Refit.new(samples: Samples, tolerance: Tolerance) -> Refit {
   claim identical(result.fit.samples, samples) and identical(result.fit.tolerance, tolerance)
+
+  // A tighter tolerance would give the old fit more pieces, and so loosen the limit on the new one.
+  claim before Fitter.fit_stroke(_, asked) { identical(asked, F64(tolerance)) }
 
   trail = Trail(samples)
   old_pieces = old_fit(samples, trail, tolerance)

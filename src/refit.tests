@@ -5,7 +5,6 @@ import ./curve { Cubic }
 import ./drawings {
   Scribble, Zoom, is_smooth, letter_z, loops, polygon, scribbled, through, traced,
 }
-import ./fitter { Fitter }
 import ./measure
 import ./stroke { Point }
 
@@ -48,6 +47,11 @@ fn pinned_joins(samples: Samples) -> List<Size> {
   }
 
   joins
+}
+
+test "the old fit is the old module's own, at the same tolerance" {
+  (samples, tolerance) = (traced(200, 0.5, 1, loops), each(0.2, 1.0, 5.0))
+  expect Refit(samples, tolerance).old_pieces == fitter.old_pieces(samples, tolerance)
 }
 
 test "a Z is three pieces that meet at its corners" {
