@@ -1,10 +1,11 @@
 // What the command writes: the curves as JSON, and a report for a person.
 import json { Json }
-import ./curve { Piece }
+import ./curve { Cubic, Piece }
 import ./fit { Fit }
 import ./measure
 import ./pressure { Reading }
 import ./refit { Refit }
+import ./smooth { is_smooth_join }
 import ./stroke { Point, Samples }
 
 // Numbers are written in full, since rounding could move an end or take a sample out of tolerance.
@@ -15,12 +16,30 @@ pub data Drawing is Json { pieces: List<DrawnPiece>, pressure: List<Reading> }
 pub data DrawnPiece { points: [[F64; 2]; 4], ends_in_corner: Bool }
 
 pub fn curves(refit: Refit, track: [Reading]) -> Text {
-  drawing = Drawing {
-    pieces: List.filled_by(refit.fit.pieces.size, index => drawn(refit.fit, index)),
-    pressure: track,
+  json.encode(drawing(refit.fit, track)) + "\n"
+}
+
+fn drawing(fit: Fit, track: [Reading]) -> Drawing {
+  claim identical(result.pressure, track) and result.pieces.size == fit.pieces.size
+  claim every k, piece in result.pieces { identical(cubic_of(piece), fit.pieces[k].curve) }
+
+  // A paint program may tie the two handles together at any join that isn't marked as a corner.
+  claim every k in 1..result.pieces.size {
+    result.pieces[k - 1].ends_in_corner
+      or is_smooth_join(cubic_of(result.pieces[k - 1]), cubic_of(result.pieces[k]))
   }
 
-  json.encode(drawing) + "\n"
+  Drawing { pieces: List.filled_by(fit.pieces.size, index => drawn(fit, index)), pressure: track }
+}
+
+spec fn cubic_of(piece: DrawnPiece) -> Cubic {
+  points = piece.points
+  Cubic {
+    start: Point { x: points[0][0], y: points[0][1] },
+    start_handle: Point { x: points[1][0], y: points[1][1] },
+    end_handle: Point { x: points[2][0], y: points[2][1] },
+    end: Point { x: points[3][0], y: points[3][1] },
+  }
 }
 
 fn drawn(fit: Fit, index: Size) -> DrawnPiece {

@@ -3,15 +3,20 @@ import ./fitter { Fitter }
 
 test "the curves read back exactly" (jots: Scribble) {
   refit = Refit(scribbled(jots, 1.0 / 3.0), 0.1)
-  drawing = json.decode<Drawing>(curves(refit, []))
-  expect drawing.pieces.size == refit.fit.pieces.size
+  written = json.decode<Drawing>(curves(refit, []))
+  expect written.pieces.size == refit.fit.pieces.size
   for k, piece in refit.fit.pieces {
-    [start, start_handle, end_handle, end] = drawing.pieces[k].points
+    [start, start_handle, end_handle, end] = written.pieces[k].points
     expect start == [piece.curve.start.x, piece.curve.start.y]
     expect start_handle == [piece.curve.start_handle.x, piece.curve.start_handle.y]
     expect end_handle == [piece.curve.end_handle.x, piece.curve.end_handle.y]
     expect end == [piece.curve.end.x, piece.curve.end.y]
   }
+}
+
+test "the pressure reads back exactly" (stops: List<(u16, u8)>) {
+  track = stops.map(((at, press)) => Reading { at: F64(at) / 7.0, pressure: F64(press) / 255.0 })
+  expect json.decode<Drawing>(curves(Refit(through([(0.0, 0.0)]), 1.0), track)).pressure == track
 }
 
 test "a piece says whether it ends in a corner, pinned or detected" {
