@@ -1,3 +1,4 @@
+import vectors { vec2 }
 import ./drawings { Jot, Scribble, letter_z, loops, polygon, scribbled, through, traced }
 import ./fitter { Fitter }
 
@@ -48,4 +49,71 @@ test "an old fit that misses the stroke is reported with its true error" {
 test "a corner that's given up is reported as detected, and not as kept" {
   samples = through([(0.0, 0.0), (4.0, 2.0), (8.0, 4.0), (12.0, 2.0), (16.0, 0.0)])
   expect report(Refit(samples, 1.0), []).lines().has("corners: 1 detected, 0 kept")
+}
+
+// Cuts a curve into 1,000 straight steps by de Casteljau's construction, and returns their ends.
+fn polyline(controls: [Point]) -> List<Point> {
+  List.filled_by(1001, step => {
+    var points = copy controls
+    while points.size > 1 {
+      points =
+        List.filled_by(points.size - 1, i => points[i].mix(points[i + 1], F64(step) / 1000.0))
+    }
+
+    points[0]
+  })
+}
+
+fn distance_to_polyline(point: Point, line: [Point]) -> F64 {
+  var nearest = F64.infinity()
+  for k in 1..line.size {
+    way = line[k] - line[k - 1]
+    share = ((point - line[k - 1]).dot(way) / way.length_squared()).clamp(0.0, 1.0)
+    nearest = min(nearest, (line[k - 1] + way * share - point).length())
+  }
+
+  nearest
+}
+
+// Returns the largest error and the mean, given each piece's four points. The samples have to be
+// distinct, since a piece's end is all that says which samples it stands for.
+fn walked_errors(samples: Samples, pieces: [List<Point>]) -> (F64, F64) {
+  var distances: List<F64> = [0.0]
+  for controls in pieces {
+    line = polyline(controls)
+    for sample in samples[distances.size..] {
+      distances.push(distance_to_polyline(sample.point, line))
+      if sample.point == controls[3] { break }
+    }
+  }
+
+  (distances.max() else panic("there's a sample"), distances.sum() / F64(samples.size))
+}
+
+fn number_after(label: Str, line: Str) -> F64 {
+  rest = line.cut_text(label).1 else panic("the line has the label")
+  rest.cut(',').0.to_float() else panic("a number follows it")
+}
+
+test "the report's errors are those of the curves that were written, and of the old ones" {
+  (seed, tolerance) = each((1, 0.25), (2, 1.0), (3, 4.0))
+  samples = traced(150, 0.5, seed, loops)
+  refit = Refit(samples, tolerance)
+  written = json.decode<Drawing>(curves(refit, [])).pieces
+    .map(piece => piece.points.map(xy => vec2(xy[0], xy[1])))
+
+  replaced = fitter.old_pieces(samples, tolerance).map(piece => {
+    curve = piece.curve
+    copy [curve.start, curve.start_handle, curve.end_handle, curve.end][..]
+  })
+
+  for (label, pieces) in [("old fit: ", replaced), ("new fit: ", written)] {
+    line = report(refit, []).lines().first_where(line => line.starts_with(label))
+      else panic("each fit has a line")
+
+    (largest, mean) = walked_errors(samples, pieces)
+    expect line.starts_with("{label}{pieces.size} pieces, {3 * pieces.size + 1} handles, ")
+    expect (number_after("largest error ", line) - largest).abs() < 3e-4
+    expect (number_after("mean error ", line) - mean).abs() < 3e-4
+  }
 }

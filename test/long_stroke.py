@@ -29,11 +29,15 @@ def point_at(points, t):
     return tuple(sum(w * p[axis] for w, p in zip(weights, points)) for axis in (0, 1))
 
 
+def step_count(points, step):
+    top_speed = 3 * max(math.dist(a, b) for a, b in zip(points, points[1:]))
+    return math.ceil(top_speed / step)
+
+
 def walk(pieces, step):
     """Cuts the curve into stretches at most `step` long, and yields each one's ends and middle."""
     for index, points in enumerate(pieces):
-        top_speed = 3 * max(math.dist(a, b) for a, b in zip(points, points[1:]))
-        count = math.ceil(top_speed / step)
+        count = step_count(points, step)
         for i in range(count):
             yield index + i / count, index + (i + 1) / count, point_at(points, (i + 0.5) / count)
 
@@ -48,6 +52,33 @@ def pressure_range(stops, places, start, end):
             share = (at - a["at"]) / (b["at"] - a["at"])
             found.append(a["pressure"] + share * (b["pressure"] - a["pressure"]))
     return min(found), max(found)
+
+
+def distance_to(points, outline, sample):
+    """Narrows in on each place where a piece's outline comes nearest, and returns the best."""
+    gaps = [math.inf] + [math.dist(point, sample) for point in outline] + [math.inf]
+    steps, nearest = len(outline) - 1, math.inf
+    for i, (before, gap, after) in enumerate(zip(gaps, gaps[1:], gaps[2:])):
+        if before >= gap <= after and gap < 2 * TOLERANCE:
+            t, stride = i / steps, 1 / steps
+            for _ in range(12):
+                stride /= 2
+                nearby = (u for u in (t - stride, t + stride) if 0 <= u <= 1)
+                gap, t = min([(gap, t)] + [(math.dist(point_at(points, u), sample), u) for u in nearby])
+            nearest = min(nearest, gap)
+    return nearest
+
+
+def errors(pieces, rows):
+    """Yields each sample's distance from its piece, but for those at a piece's end, which have none."""
+    left = iter(rows)
+    for points in pieces:
+        steps = step_count(points, TOLERANCE)
+        outline = [point_at(points, i / steps) for i in range(steps + 1)]
+        for row in left:
+            if row[:2] == tuple(points[3]):
+                break
+            yield distance_to(points, outline, row[:2])
 
 
 rows = handwriting()
@@ -89,3 +120,15 @@ old_handles, new_handles = map(int, re.findall(r"(\d+) handles,", run.stderr))
 assert new_handles == 3 * len(pieces) + 1
 assert f"handles saved: {old_handles - new_handles}\n" in run.stderr
 assert 3 * new_handles <= 2 * old_handles, "less than a third of the handles were saved"
+
+measured = list(errors(pieces, rows))
+largest, mean = re.search(r"new fit: .* largest error (\S+), mean error (\S+)", run.stderr).groups()
+assert max(measured) <= TOLERANCE + 1e-6, "a piece misses one of its own samples"
+assert abs(float(largest) - max(measured)) < 1e-4, f"the largest error is {max(measured)}"
+assert abs(float(mean) - sum(measured) / len(rows)) < 1e-4, "the mean error is wrong"
+
+pins = {row[:2] for row in rows if row[3]} - {rows[0][:2], rows[-1][:2]}
+corners = {tuple(piece["points"][3]) for piece in drawing["pieces"] if piece["ends_in_corner"]}
+assert pins < corners, "a pin isn't marked as a corner, or no other corner is"
+assert f" detected, {len(corners - pins)} kept\n" in run.stderr
+assert f"pressure: {len(stops):,} stops\n" in run.stderr
