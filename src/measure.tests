@@ -52,3 +52,12 @@ test "a long handle doesn't blur the distance at the curve's other end" {
   expect distance_to(curve, curve.at(t)) < 1e-6
   expect distance_to(curve, curve.at(1.0 - t)) < 1e-6
 }
+
+// Tenths aren't exact, so there rounding can hide the slope's change of sign from both halves.
+test "the point where a curve's halves meet has no error" (controls: [(i8, i8); 4]) {
+  [start, start_handle, end_handle, end] =
+    controls.map(pair => point(pair) / 10.0) else panic("there are four")
+
+  curve = Cubic { start, start_handle, end_handle, end }
+  expect distance_to(curve, curve.at(0.5)) < 1e-9
+}

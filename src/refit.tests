@@ -164,3 +164,15 @@ test "rounding isn't taken for a kink in either fit" (jots: Scribble, zoom: Zoom
   refit = Refit(samples, each(1e-6, 1.0))
   expect Fit.checked(samples, refit.fit.tolerance, refit.old_pieces, Set()) is not none
 }
+
+// A power of two changes no digits, so any difference comes from a length that isn't in tolerances.
+test "the same drawing in other units gets the same joins and corners" (
+  jots: Scribble,
+  zoom: Zoom,
+) {
+  unit = each(1.0 / 1024.0, 1024.0)
+  plain = Refit(scribbled(jots, zoom.cell_size), 1.0)
+  scaled = Refit(scribbled(jots, zoom.cell_size * unit), unit)
+  expect scaled.detected == plain.detected and scaled.fit.corners == plain.fit.corners
+  expect scaled.fit.pieces.map(piece => piece.places) == plain.fit.pieces.map(piece => piece.places)
+}

@@ -42,3 +42,11 @@ test "a handle whose square overflows still has a direction" {
   expect is_smooth_join(before, Cubic { ..after, start_handle: vec2(1e200, 0.0) })
   expect not is_smooth_join(before, Cubic { ..after, start_handle: vec2(1e200, 1e199) })
 }
+
+// The old fitter squares lengths, and a square below about 1e-308 loses its digits.
+test "a handle of no length is excused on a piece that's too short to square" {
+  (length, is_excused) = each((1e-160, true), (1e-140, false))
+  before = line(vec2(-3.0, 0.0), vec2(0.0, 0.0))
+  after = line(vec2(0.0, 0.0), vec2(length, 0.0))
+  expect is_smooth_join(before, Cubic { ..after, start_handle: after.start }) == is_excused
+}
