@@ -47,24 +47,33 @@ slowest case found, at 90 s for 100,000.
 
 ## What's proved
 Nothing is proved about the C or the search. **These rules are checked on every run,** and it's
-proved that no finished curve can skip the check. If one failed it, the program would stop and write
-nothing. Distances are as floating-point arithmetic gives them.
-- Every sample is within the tolerance of a point on the curve.
+proved that no finished curve can skip the check, even when it's the old fit. If one failed it, the
+program would stop and write nothing. All distances and pressures are as floating-point arithmetic
+gives them.
+- Every sample is within the tolerance of a point on the curve, and each piece passes its samples in
+  order.
 - The stroke's ends are kept exactly, and each pinned sample is exactly an end of a piece.
 - Neighboring pieces share an endpoint.
+- Each join is smooth, unless it's at a pinned position or a kept corner. Each kept corner is a join.
 
-These are proved outright:
-- If the old fit passes that same check, the result has no more pieces than it. The check also wants
-  each piece to pass its samples in order.
-- Each sample's pressure is a stop, or is within its tolerance of the ramp between the stops around
-  it. Placing the samples along the curve, and the formula for a ramp, are only tested.
+These are proved outright, for any run that finishes:
+- The curve is checked against the samples that were read, at the tolerance that was read from the
+  options. The old module is asked for that same tolerance.
+- If the old fit passes the first three checks, the result has no more pieces than it.
+- Only corners that were detected are kept.
+- The pressure stops are in order. Where the curve passes each sample, the track has that sample's
+  pressure, to within the pressure tolerance that was read from the options.
+- A drawing has exactly its fit's curves and its track's stops, and marks every join that isn't
+  smooth as a corner. The proof stops there, short of turning the drawing into JSON.
+- The curves that are written and the report are made from the same fit and track.
 
 ## What's only tested
-- That the search always finds a curve that passes the check, and that the check accepts the old
-  module's fits.
-- That joins are smooth except at corners, and that the search's curves don't swing wide between
-  samples.
-- Which corners are detected, and that the route is the shortest on offer.
-- The formula for a point on a cubic, and the errors in the report.
-- Reading the CSV and writing the JSON. test/long_stroke.py checks the written curves for 30,000
-  samples, with none of the program's code.
+- The formulas for a point on a cubic and for a smooth join. The checks and the proofs rely on both.
+- That the search always finds a curve that passes the check, that the check accepts the old
+  module's fits, and that the old fit is the one that the module gave.
+- Which corners are detected, which are given up, and that no other join but a pin is marked as one.
+- That the search's curves don't swing wide between samples, that the route is the shortest on
+  offer, and that a stroke's units make no difference.
+- Everything in the report. Its errors are compared with a walk along the curves.
+- Reading the options and the CSV, and writing the JSON. test/long_stroke.py checks the written
+  curves and the report of them for 30,000 samples, with none of the program's code.
