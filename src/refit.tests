@@ -176,3 +176,22 @@ test "the same drawing in other units gets the same joins and corners" (
   expect scaled.detected == plain.detected and scaled.fit.corners == plain.fit.corners
   expect scaled.fit.pieces.map(piece => piece.places) == plain.fit.pieces.map(piece => piece.places)
 }
+
+// The pen goes 470 units in a straight line, and trembles as it stops. The old fit shoots 520 past.
+test "a flick doesn't fly off past its end" {
+  flick = through([
+    (0.0, 0.0),
+    (-10.0, -98.0),
+    (-38.0, -367.0),
+    (-48.0, -465.0),
+    (-49.0, -464.0),
+    (-48.0, -464.0),
+    (-48.0, -465.0),
+  ])
+
+  refit = Refit(flick, 1.0)
+  expect refit.is_old_valid() and refit.old_pieces.size == 2
+  for piece in refit.fit.pieces {
+    for step in 0..=100 { expect piece.curve.at(F64(step) / 100.0).y > -470.0 }
+  }
+}
