@@ -1,7 +1,8 @@
 // Strokes for the other tests to fit.
+import math { tau }
 import random
 import vectors { vec2 }
-import ./curve { Cubic }
+import ./curve { Cubic, Piece }
 import ./stroke { Point, Sample, Samples }
 
 pub fn through(points: [(F64, F64)]) -> Samples {
@@ -26,6 +27,20 @@ pub fn loops(t: F64) -> Point {
 
 pub fn wave(t: F64) -> Point { vec2(400.0 * t, 50.0 * (12.0 * t).sin()) }
 
+// A straight stroke that's so quick that it has few samples. The pen trembles at both ends.
+pub fn flick(seed: Int) -> Samples {
+  var rng = random.new(seed)
+  (angle, length, steps) = (tau * rng.float(), 100.0 + 500.0 * rng.float(), rng.between(3, 6))
+  shares = List.filled(rng.between(1, 4), 0.0)
+    + List.filled_by(steps - 1, i => 0.5 - 0.5 * (tau / 2.0 * F64(i + 1) / F64(steps)).cos())
+    + List.filled(rng.between(1, 4), 1.0)
+
+  shares.map(share => {
+    tremor = vec2(rng.float() - 0.5, rng.float() - 0.5) * 1.6
+    Sample { point: vec2(angle.cos(), angle.sin()) * (length * share) + tremor }
+  })
+}
+
 // On so small a grid, a generated stroke often rests, retraces itself and crosses itself.
 pub type Cell = Int where 0 <= it <= 7
 pub data Jot { x: Cell, y: Cell }
@@ -47,6 +62,22 @@ pub fn is_smooth(before: Cubic, after: Cubic) -> Bool {
   arriving = (before.end - before.end_handle).normalize() else return false
   leaving = (after.start_handle - after.start).normalize() else return false
   (arriving - leaving).length() < 1e-6
+}
+
+// Whether the curve from each sample to the next stays within their distance apart, plus the
+// tolerance, of the point midway between them.
+pub fn stays_close(samples: Samples, tolerance: F64, piece: Piece) -> Bool {
+  for offset in 1..piece.places.size {
+    (from, to) = (samples[piece.first + offset - 1].point, samples[piece.first + offset].point)
+    (low, high) = (piece.places[offset - 1], piece.places[offset])
+    for step in 0..=8 {
+      point = piece.curve.at(low + (high - low) * F64(step) / 8.0)
+      is_close = (point - from.mix(to, 0.5)).length() <= (to - from).length() + tolerance + 1e-9
+      if not is_close { return false }
+    }
+  }
+
+  true
 }
 
 // Goes along straight lines between these vertices, and spends as long on each.

@@ -3,7 +3,8 @@ import tasks
 import vectors { vec2 }
 import ./curve { Cubic }
 import ./drawings {
-  Scribble, Zoom, is_smooth, letter_z, loops, polygon, scribbled, through, traced,
+  Scribble, Zoom, flick, is_smooth, letter_z, loops, polygon, scribbled, stays_close, through,
+  traced,
 }
 import ./measure
 import ./stroke { Point }
@@ -179,7 +180,7 @@ test "the same drawing in other units gets the same joins and corners" (
 
 // The pen goes 470 units in a straight line, and trembles as it stops. The old fit shoots 520 past.
 test "a flick doesn't fly off past its end" {
-  flick = through([
+  samples = through([
     (0.0, 0.0),
     (-10.0, -98.0),
     (-38.0, -367.0),
@@ -189,9 +190,23 @@ test "a flick doesn't fly off past its end" {
     (-48.0, -465.0),
   ])
 
-  refit = Refit(flick, 1.0)
+  refit = Refit(samples, 1.0)
   expect refit.is_old_valid() and refit.old_pieces.size == 2
   for piece in refit.fit.pieces {
     for step in 0..=100 { expect piece.curve.at(F64(step) / 100.0).y > -470.0 }
   }
+}
+
+// Most of these flicks' old fits swing wide, and a few of those have very few pieces.
+test "the finished curve of a flick stays close to it, whichever fit it comes from" {
+  set_time_limit(120s)
+  var wide = List<Int>()
+  for seed in 0..1000 {
+    samples = flick(seed)
+    if not Refit(samples, 1.0).fit.pieces.all(piece => stays_close(samples, 1.0, piece)) {
+      wide.push(seed)
+    }
+  }
+
+  expect wide == []
 }

@@ -1,4 +1,6 @@
-import ./drawings { Scribble, Zoom, is_smooth, loops, scribbled, through, traced, wave }
+import ./drawings {
+  Scribble, Zoom, is_smooth, loops, scribbled, stays_close, through, traced, wave,
+}
 import ./fit { Fit }
 import ./fitter
 import ./stroke { Samples }
@@ -18,16 +20,7 @@ test "any scribble gets a valid fit whose joins are all smooth" (jots: Scribble,
 
 test "the curve doesn't swing wide between samples" (jots: Scribble, zoom: Zoom) {
   samples = scribbled(jots, zoom.cell_size)
-  for piece in fitted(samples) {
-    for offset in 1..piece.places.size {
-      (from, to) = (samples[piece.first + offset - 1].point, samples[piece.first + offset].point)
-      (low, high) = (piece.places[offset - 1], piece.places[offset])
-      for step in 0..=8 {
-        point = piece.curve.at(low + (high - low) * F64(step) / 8.0)
-        expect (point - from.mix(to, 0.5)).length() <= (to - from).length() + 1.0 + 1e-9
-      }
-    }
-  }
+  for piece in fitted(samples) { expect stays_close(samples, 1.0, piece) }
 }
 
 test "handwriting takes at most two thirds of the old pieces" {
