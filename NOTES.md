@@ -28,6 +28,9 @@
 - A sample's reported error is its distance from the nearest point of the piece that stands for it.
 - An old fit that isn't valid is marked so in the report, and the handles saved may then be negative.
 - If the search can't match a valid old fit even with no detected corners, the old fit is the result.
+  But if that swings wide, a slower search with many more directions is tried first.
+- A curve swings wide if it may leave the line between two neighboring samples by more than half
+  that line's length plus the tolerance.
 - A corner is a turn of at least 45 degrees between arms six tolerances long, where the stroke
   bends the same way by at most a third as much at the arms' ends. So a wider tolerance makes more
   tight bends into corners, and there's none within an arm's length of an end or a pin.

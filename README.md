@@ -39,11 +39,12 @@ It exits with 2 for a bad option or stroke, and with 3 if the curves couldn't be
 legacy/ has the old module, which runs in a sandbox. src/corners.stet finds the corners. Between
 corners and pins, src/search.stet offers many joins and directions, asks the old fitter which pairs
 one curve can connect, and takes the shortest route through them (src/route.stet). That's the fewest
-pieces among the joins offered, and not always the fewest possible.
+pieces among the joins offered, and not always the fewest possible. It takes no piece that swings
+wide between samples (src/swing.stet).
 
 On synthetic handwriting it saves 40% to 75% of the handles, though a simple, clean stroke may have
-none to save. It takes about 0.15 s for 1,000 samples. A pen that only trembles in place is the
-slowest case found, at 90 s for 100,000.
+none to save. It takes about 0.15 s for 1,000 samples, or 1 s if the pen only trembles in place. The
+slowest case found is 9 s, on the rare stroke that needs a second search to match the old fit.
 
 ## What's proved
 Nothing is proved about the C or the search. **These rules are checked on every run,** and it's
@@ -72,8 +73,8 @@ These are proved outright, for any run that finishes:
 - That the search always finds a curve that passes the check, that the check accepts the old
   module's fits, and that the old fit is the one that the module gave.
 - Which corners are detected, which are given up, and that no other join but a pin is marked as one.
-- That the search's curves don't swing wide between samples, that the route is the shortest on
-  offer, and that a stroke's units make no difference.
+- That the search's curves don't swing wide between samples, and nor does a flick's finished curve.
+- That the route is the shortest on offer, and that a stroke's units make no difference.
 - Everything in the report. Its errors are compared with a walk along the curves.
 - Reading the options and the CSV, and writing the JSON. test/long_stroke.py checks the written
   curves and the report of them for 30,000 samples, with none of the program's code.

@@ -3,8 +3,9 @@ import ./corners
 import ./curve { Piece }
 import ./fit { Fit, is_valid }
 import ./fitter { Fitter }
-import ./search
+import ./search { Effort }
 import ./stroke { Samples, Tolerance }
+import ./swing
 import ./trail { Trail }
 
 pub type Refit {
@@ -36,7 +37,7 @@ pub fn Refit.new(samples: Samples, tolerance: Tolerance) -> Refit {
 
   // The search tries only some headings, so now and then the old rule is luckier.
   proposal = search_within(budget, trail, tolerance, corner_spots)
-    else Proposal { pieces: old_pieces, kept: 0 }
+    else Proposal { pieces: last_resort(samples, trail, tolerance, old_pieces), kept: 0 }
 
   detected = corner_spots.map(spot => trail.first_sample(spot))
   fit = Fit.checked(samples, tolerance, proposal.pieces, Set.of(detected[..proposal.kept]))
@@ -67,13 +68,38 @@ fn search_within(budget: Int?, trail: Trail, tolerance: Tolerance, detected: [In
   var given_up = 0
   loop {
     kept = detected[..detected.size - given_up]
-    pieces = trail.spans(Set.of(kept))
-      .flat_map(span => search.fewest_pieces(trail, span, tolerance))
-      .map(piece => trail.over_samples(piece))
-
+    pieces = searched(trail, tolerance, kept, :usual)
     is_too_many = budget is some(most) and pieces.size > most
     if not is_too_many { return Proposal { pieces, kept: kept.size } }
     if kept.is_empty() { return none }
     given_up = min(max(2 * given_up, 1), detected.size)
   }
+}
+
+// Settles for a valid old fit, unless it swings wide and a thorough search can match it.
+fn last_resort(
+  samples: Samples,
+  trail: Trail,
+  tolerance: Tolerance,
+  old_pieces: [Piece],
+) -> List<Piece> {
+  claim result.size <= old_pieces.size
+
+  if old_pieces.any(piece => swing.strays(samples, tolerance, piece)) {
+    pieces = searched(trail, tolerance, [], :thorough)
+    if pieces.size <= old_pieces.size { return pieces }
+  }
+
+  old_pieces
+}
+
+fn searched(
+  trail: Trail,
+  tolerance: Tolerance,
+  corner_spots: [Int],
+  effort: Effort,
+) -> List<Piece> {
+  trail.spans(Set.of(corner_spots))
+    .flat_map(span => search.fewest_pieces(trail, span, tolerance, effort))
+    .map(piece => trail.over_samples(piece))
 }

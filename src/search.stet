@@ -4,12 +4,14 @@
 // along each of its pieces, and takes the shortest route through those. It repeats that while it
 // saves at least 1% of the pieces. A round's offers include the joins that it started with, so it
 // never makes the fit worse.
+import math { tau }
 import vectors { vec2 }
 import ./curve { Piece }
 import ./fit
 import ./fitter { Fitter }
 import ./route { Join, Leg, Offer }
-import ./stroke { Point, Tolerance }
+import ./stroke { Tolerance }
+import ./swing
 import ./trail { Span, Trail }
 
 const offers_per_piece = 6
@@ -17,11 +19,23 @@ const pieces_per_merge = 3  // In one round, a new piece overlaps at most this m
 const heading_reach = 4.0   // In tolerances. It's long enough to see past a shaking hand.
 const nudge = 0.07          // In radians.
 
-data Search { trail: read Trail, span: Span, tolerance: Tolerance }
+// How many more headings each spot on offer gets, evenly spaced all the way around. Time goes with
+// the square of the offers, so a thorough search is a last resort.
+pub table Effort | fan: Size {
+  usual          | 0
+  thorough       | 32
+}
+
+data Search { trail: read Trail, span: Span, tolerance: Tolerance, effort: Effort }
 
 // The pieces count the trail's spots.
-pub fn fewest_pieces(trail: Trail, span: Span, tolerance: Tolerance) -> List<Piece> {
-  search = Search { trail, span, tolerance }
+pub fn fewest_pieces(
+  trail: Trail,
+  span: Span,
+  tolerance: Tolerance,
+  effort: Effort = :usual,
+) -> List<Piece> {
+  search = Search { trail, span, tolerance, effort }
   var legs = search.halves(search.estimated_join(span.first), search.estimated_join(span.last))
   while legs.size > 1 {
     count = legs.size
@@ -69,7 +83,8 @@ fn Search.joins_inside(self, piece: Piece) -> List<Join> {
   for part in 1..parts {
     offset = length * part / parts
     at = piece.first + offset
-    joins.push(@estimated_join(at))
+    estimate = @estimated_join(at)
+    joins += [estimate] + @fan(estimate)
     if piece.curve.velocity(piece.places[offset]).normalize() is some(heading) {
       joins.push(Join { at, heading })
     }
@@ -86,7 +101,12 @@ fn Search.variations(self, join: Join, leg: Leg) -> List<Join> {
     joins.push(Join { ..join, heading })
   }
 
-  joins
+  joins + @fan(join)
+}
+
+fn Search.fan(self, join: Join) -> List<Join> {
+  count = @effort.fan
+  List.filled_by(count, i => turned(join, tau * F64(i + 1) / F64(count + 1)))
 }
 
 fn turned(join: Join, angle: F64) -> Join {
@@ -98,7 +118,10 @@ fn Search.connect(self, from: Join, to: Join) -> Leg? {
   xy = @trail.xy[2 * from.at..2 * (to.at + 1)]
   run = try Fitter.fit_run(xy, from.heading, to.heading, @tolerance)
   piece = Piece { ..run, first: from.at, last: to.at }
-  if not fit.is_faithful(@trail.spots, @tolerance, piece) or @strays(piece) { return none }
+  if not fit.is_faithful(@trail.spots, @tolerance, piece) { return none }
+
+  // A search for few pieces would favor those that swing wide.
+  if swing.strays(@trail.spots, @tolerance, piece) { return none }
 
   var misfit = 0.0
   for offset, t in piece.places {
@@ -106,30 +129,4 @@ fn Search.connect(self, from: Join, to: Join) -> Leg? {
   }
 
   Leg { from, to, piece, misfit }
-}
-
-// A curve can pass every spot and still swing wide or loop between them, and a search for few
-// pieces would favor those. Each stretch lies within its handles' hull, so they're what's tested.
-fn Search.strays(self, piece: Piece) -> Bool {
-  // With nothing between its ends to fit, a curve's handles are only a third of its length.
-  if piece.places.size <= 2 { return false }
-
-  for offset in 1..piece.places.size {
-    (from, to) = (@trail.point(piece.first + offset - 1), @trail.point(piece.first + offset))
-    stretch = piece.curve.part(piece.places[offset - 1], piece.places[offset])
-    leeway = @tolerance + (to - from).length() / 2.0
-    for handle in [stretch.start_handle, stretch.end_handle] {
-      if distance_to_segment(handle, from, to) > leeway { return true }
-    }
-  }
-
-  false
-}
-
-fn distance_to_segment(point: Point, from: Point, to: Point) -> F64 {
-  (offset, way) = (point - from, to - from)
-  along = offset.dot(way)
-  if along <= 0.0 { return offset.length() }
-  if along >= way.length_squared() { return (point - to).length() }
-  (offset - way * (along / way.length_squared())).length()
 }
