@@ -117,3 +117,25 @@ test "the report's errors are those of the curves that were written, and of the 
     expect (number_after("mean error ", line) - mean).abs() < 3e-4
   }
 }
+
+// The pen creeps, and then jumps 247 units. The old module's one piece bows out by 105 on the way,
+// and no search finds another single piece.
+test "the report warns of a finished curve that swings wide" {
+  samples = through([
+    (0.0, 0.0),
+    (0.0, -1.0),
+    (0.0, -3.0),
+    (1.0, -4.0),
+    (1.0, -6.0),
+    (1.0, -8.0),
+    (1.0, -9.0),
+    (0.0, -10.0),
+    (-30.0, -255.0),
+    (-30.0, -255.0),
+  ])
+
+  refit = Refit(samples, 1.0)
+  expect refit.fit.pieces == refit.old_pieces
+  expect report(refit, []).lines().last()
+    == "warning: the curve may swing wide between samples, since only the old fit had so few pieces"
+}
