@@ -7,6 +7,7 @@ import ./drawings {
   traced,
 }
 import ./measure
+import ./output
 import ./stroke { Point }
 
 fn pinned(take samples: Samples, pins: [u8]) -> Samples {
@@ -210,3 +211,27 @@ test "the finished curve of a flick stays close to it, whichever fit it comes fr
 
   expect wide == []
 }
+
+// With so poor a fitter, each old fit that spans more than neighbors is the result.
+test "no finished curve swings wide without a warning, and the search's own gets none" {
+  var wide = 0
+  for seed in 0..200 {
+    samples = flick(seed)
+    searched_for = Refit(samples, 1.0)
+    old_answer = searched_for.old_pieces
+    expect searched_for.fit.pieces == old_answer or not has_warning(searched_for)
+    if old_answer.size == samples.size - 1 { continue }
+
+    with Fitter = NeighborsOnly { old_answer } {
+      refit = Refit(samples, 1.0)
+      if not refit.fit.pieces.all(piece => stays_close(samples, 1.0, piece)) {
+        wide += 1
+        expect has_warning(refit)
+      }
+    }
+  }
+
+  expect wide >= 20
+}
+
+fn has_warning(refit: Refit) -> Bool { output.report(refit, []).contains("warning: ") }
