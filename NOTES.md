@@ -7,6 +7,13 @@
 - **What makes an old fit "valid"?** Here, it keeps rules 1 to 3 below. The old module knows nothing
   of pins, so it's run on each stretch between them. It isn't faulted for ignoring pressure or for
   missing a corner that nobody pinned.
+- **Is an old fit that swings wide between samples still valid?** Here it is, since it passes every
+  sample. So if no search can match its count, it's the result, and the report ends with a warning.
+  It may then be far off the canvas. If such a fit were called invalid, the result would never swing
+  wide, but would now and then have more pieces than the old fit.
+- **How far may the curve bow between two samples that are far apart?** The spec speaks only of the
+  samples, so it may bow as far as it can without swinging wide. A ruled line 380 long, between dense
+  samples, has bowed by 57 where the old fit kept within 1. A tighter limit would cost pieces.
 - **What if a detected corner would cost more pieces than the old fit has?** Rule 4 wins, and the
   corner is given up. A pinned corner never is.
 - **What if the search can't match a valid old fit that has a kink?** No result could keep both rules

@@ -33,6 +33,10 @@ A piece's `points` are its start, two control points and end. The pressure chang
 each stop to the next, and `at` is a piece's index plus a parameter on it. Stops that share a place
 are a jump, as where the pen pressed without moving.
 
+The tolerance and the errors are about the samples. Between two that are far apart, the curve may
+bow by up to half their distance. Rarely, only an old fit that swings wider has few enough pieces,
+and then the report ends with a warning.
+
 It exits with 2 for a bad option or stroke, and with 3 if the curves couldn't be written.
 
 ## How it works
@@ -75,6 +79,6 @@ These are proved outright, for any run that finishes:
 - Which corners are detected, which are given up, and that no other join but a pin is marked as one.
 - That the search's curves don't swing wide between samples, and nor does a flick's finished curve.
 - That the route is the shortest on offer, and that a stroke's units make no difference.
-- Everything in the report. Its errors are compared with a walk along the curves.
+- Everything in the report, including its warning. Its errors are compared with a walk along the curves.
 - Reading the options and the CSV, and writing the JSON. test/long_stroke.py checks the written
   curves and the report of them for 30,000 samples, with none of the program's code.

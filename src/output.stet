@@ -7,6 +7,7 @@ import ./pressure { Reading }
 import ./refit { Refit }
 import ./smooth { is_smooth_join }
 import ./stroke { Point, Samples }
+import ./swing
 
 // Numbers are written in full, since rounding could move an end or take a sample out of tolerance.
 pub data Drawing is Json { pieces: List<DrawnPiece>, pressure: List<Reading> }
@@ -61,8 +62,14 @@ pub fn report(refit: Refit, track: [Reading]) -> Text {
     new fit: {summary(samples, pieces)}
     corners: {refit.detected.size} detected, {refit.fit.corners.size} kept
     pressure: {track.size.with_noun("stop", "stops")}
-    handles saved: {handles(refit.old_pieces) - handles(pieces)}
+    handles saved: {handles(refit.old_pieces) - handles(pieces)}{warning(refit.fit)}
     """
+}
+
+// The errors are measured at the samples, so they don't show what the curve does between them.
+fn warning(fit: Fit) -> Str {
+  if not fit.pieces.any(piece => swing.strays(fit.samples, fit.tolerance, piece)) { return "" }
+  "\nwarning: the curve may swing wide between samples, since only the old fit had so few pieces"
 }
 
 fn summary(samples: Samples, pieces: [Piece]) -> Text {
