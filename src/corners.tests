@@ -113,3 +113,22 @@ test "the corners don't depend on the stroke's units" (jots: Scribble, zoom: Zoo
   expect detect(Trail(scribbled(jots, zoom.cell_size * scale)), scale)
     == corners_of(scribbled(jots, zoom.cell_size))
 }
+
+// A mouse goes down and to the left, and steps sideways by a pixel on the way. At (-305, -74), the
+// arms are only 7 degrees out of line.
+test "a corner isn't moved to a spot that hardly turns" {
+  samples = through([
+    (-252.0, -12.0),
+    (-303.0, -74.0),
+    (-305.0, -74.0),
+    (-306.0, -75.0),
+    (-307.0, -77.0),
+    (-308.0, -77.0),
+    (-308.0, -79.0),
+    (-308.0, -80.0),
+    (-309.0, -82.0),
+    (-309.0, -84.0),
+  ])
+
+  expect not detect(Trail(samples), 0.5).has(2)
+}
