@@ -132,3 +132,36 @@ test "a corner isn't moved to a spot that hardly turns" {
 
   expect not detect(Trail(samples), 0.5).has(2)
 }
+
+// Walks out along each arm a spot at a time, and returns the angle between the two.
+fn degrees_turned(trail: Trail, at: Int, arm: F64) -> F64 {
+  apex = trail.point(at)
+  before = trail.spots[..at].last_where(spot => (spot.point - apex).length() >= arm)
+    else panic("there's an arm before a corner")
+  after = trail.spots[at..].first_where(spot => (spot.point - apex).length() >= arm)
+    else panic("there's an arm after a corner")
+
+  (arriving, leaving) = (apex - before.point, after.point - apex)
+  cosine = arriving.dot(leaving) / (arriving.length() * leaving.length())
+  cosine.clamp(-1.0, 1.0).acos().to_degrees()
+}
+
+test "each corner of a mouse stroke turns 45 degrees at its own spot, and the sharpest is first" {
+  var samples = traced(600, 0.4, each(0..20), wave)
+  for edit sample in samples {
+    sample.point = vec2(sample.point.x.round(), sample.point.y.round())
+  }
+
+  trail = Trail(samples)
+  angles = detect(trail, 0.4).map(corner => degrees_turned(trail, corner, 2.4))
+  expect angles.size > 0 and angles.all(angle => angle >= 45.0 - 1e-9)
+  for k in 1..angles.size { expect angles[k - 1] >= angles[k] - 1e-9 }
+}
+
+test "each corner of a scribble keeps the whole rule at its own spot" (jots: Scribble, zoom: Zoom) {
+  trail = Trail(scribbled(jots, zoom.cell_size))
+  span = Span { first: 0, last: trail.spots.size - 1 }
+  for corner in detect(trail, 0.5) {
+    expect turn_at(trail, span, corner, 3.0) is some(turn) and is_deliberate(trail, turn, 3.0)
+  }
+}
