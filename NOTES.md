@@ -41,6 +41,8 @@
 - A corner is a turn of at least 45 degrees between arms six tolerances long, where the stroke
   bends the same way by at most a third as much at the arms' ends. So a wider tolerance makes more
   tight bends into corners, and there's none within an arm's length of an end or a pin.
+- A corner goes on the sample that sticks out farthest, unless that one doesn't keep the rule above.
+  Then it's on the one that turns most.
 - A join is smooth if its two handles are in line to a millionth of a radian, plus what rounding
   their coordinates could turn them. So a piece that's shorter than about a billionth of its
   coordinates, or than 1e-144, may have a handle that's askew or has no length.

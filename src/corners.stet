@@ -22,17 +22,22 @@ pub fn detect(trail: Trail, tolerance: Tolerance) -> List<Int> {
   }
 
   // The spots beside a corner turn sharply too, so each corner rules out the rest of its arms.
-  var corners = List<Int>(), is_on_arm = List.filled(trail.spots.size, false)
-  for turn in turns.sorted_by(turn => -turn.angle.abs()) {
+  var corners = List<Turn>(), is_on_arm = List.filled(trail.spots.size, false)
+  for turn in sharpest_first(turns) {
     if is_on_arm[turn.at] { continue }
-    corner = tip(trail, turn)
-    has_arms = turn_at(trail, turn.span, corner, arm) is not none
-    if has_arms and not is_on_arm[corner] { corners.push(corner) }
+    if turn_at(trail, turn.span, tip(trail, turn), arm) is some(at_tip)
+        and not is_on_arm[at_tip.at] {
+      // On a shaky trail, the spot that sticks out farthest may hardly turn.
+      corners.push(if is_deliberate(trail, at_tip, arm) { at_tip } else { turn })
+    }
+
     for at in turn.before + 1..turn.after { is_on_arm[at] = true }
   }
 
-  corners
+  sharpest_first(corners).map(corner => corner.at)
 }
+
+fn sharpest_first(turns: [Turn]) -> List<Turn> { turns.sorted_by(turn => -turn.angle.abs()) }
 
 // Returns none if there's no room for an arm, so a hook as the pen lands or lifts isn't a corner.
 fn turn_at(trail: Trail, span: Span, at: Int, arm: F64) -> Turn? {
