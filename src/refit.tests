@@ -80,6 +80,24 @@ test "the bluntest corner is the first to be given up" {
   expect search_within(0, trail, 1.0, detected) is none
 }
 
+// Each bump is pinned at its ends, and has a blunt corner that the old fit does without. The right
+// angle after them takes two pieces in either fit.
+fn bumps_and_a_right_angle(bumps: Size) -> Samples {
+  var samples = through(
+    List.filled_by(4 * bumps, i => (F64(4 * i), [0.0, 2.0, 4.0, 2.0][i % 4]))
+      + List.filled_by(21, i => (F64(16 * bumps + 5 * min(i, 10)), F64(5 * max(i - 10, 0))))
+  )
+
+  for bump in 1..=bumps { samples[4 * bump].is_pinned = true }
+  samples
+}
+
+test "a right angle isn't given up along with three blunt corners" {
+  refit = Refit(bumps_and_a_right_angle(3), 1.0)
+  expect refit.old_pieces.size == 5 and refit.detected.size == 4
+  expect refit.fit.corners == Set.of([22])
+}
+
 test "a pin makes a join even on a straight line, and only one where the pen rested" {
   line = through([0.0, 5.0, 10.0, 10.0, 10.0, 15.0, 20.0].map(x => (x, 0.0)))
   refit = Refit(pinned(line, [0, 2, 3, 4, 6]), 1.0)
