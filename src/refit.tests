@@ -98,6 +98,15 @@ test "a right angle isn't given up along with three blunt corners" {
   expect refit.fit.corners == Set.of([22])
 }
 
+test "each piece to spare keeps one more corner, however many there are" {
+  bumps = each(1..=12)
+  trail = Trail(bumps_and_a_right_angle(bumps))
+  detected = corners.detect(trail, 1.0)
+  for spare in 0..=bumps {
+    expect search_within(bumps + 2 + spare, trail, 1.0, detected)?.kept == 1 + spare
+  }
+}
+
 test "a pin makes a join even on a straight line, and only one where the pen rested" {
   line = through([0.0, 5.0, 10.0, 10.0, 10.0, 15.0, 20.0].map(x => (x, 0.0)))
   refit = Refit(pinned(line, [0, 2, 3, 4, 6]), 1.0)
