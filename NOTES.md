@@ -46,7 +46,8 @@
 - A join is smooth if its two handles are in line to a millionth of a radian, plus what rounding
   their coordinates could turn them. So a piece that's shorter than about a billionth of its
   coordinates, or than 1e-144, may have a handle that's askew or has no length.
-- When corners have to be given up, the bluntest go first.
+- When corners have to be given up, the bluntest go first, even one that costs no piece itself.
+  Keeping the last one that goes would have taken too many pieces.
 - Joins are always on samples. Repeats of one position are one spot, so pinning several makes one join.
 - A stroke of one position is one piece of no length. A stroke with no samples is refused.
 - A stroke that ends where it began isn't closed, so its two ends needn't meet smoothly.

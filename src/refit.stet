@@ -60,19 +60,29 @@ fn old_fit(samples: Samples, trail: Trail, tolerance: Tolerance) -> List<Piece> 
 }
 
 // Searches with every corner. If that takes more pieces than the budget, it gives up the bluntest
-// corners, twice as many each time. Returns none if giving up all of them isn't enough.
+// corners, twice as many each time, and then halves its way back to where one more is too many.
+// Returns none if giving up all of them isn't enough.
 fn search_within(budget: Int?, trail: Trail, tolerance: Tolerance, detected: [Int]) -> Proposal? {
   claim if result is some(proposal) and budget is some(most) { proposal.pieces.size <= most }
   claim if budget is none { result is not none }
 
-  var given_up = 0
+  var best: Proposal? = none, kept = detected.size, too_many = detected.size + 1
   loop {
-    kept = detected[..detected.size - given_up]
-    pieces = searched(trail, tolerance, kept, :usual)
-    is_too_many = budget is some(most) and pieces.size > most
-    if not is_too_many { return Proposal { pieces, kept: kept.size } }
-    if kept.is_empty() { return none }
-    given_up = min(max(2 * given_up, 1), detected.size)
+    pieces = searched(trail, tolerance, detected[..kept], :usual)
+    if budget is some(most) and pieces.size > most {
+      too_many = kept
+    } else {
+      best = Proposal { pieces, kept }
+    }
+
+    if best is some(found) {
+      if found.kept + 1 == too_many { return best }
+      kept = (found.kept + too_many) / 2
+    } else {
+      if kept == 0 { return none }
+      given_up = detected.size - kept
+      kept = max(kept - max(given_up, 1), 0)
+    }
   }
 }
 
