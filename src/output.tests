@@ -139,3 +139,11 @@ test "the report warns of a finished curve that swings wide" {
   expect report(refit, []).lines().last()
     == "warning: the curve may swing wide between samples, since only the old fit had so few pieces"
 }
+
+// A stroke in meters, say. Its errors are about 0.00001 and 0.000003.
+test "the errors of a stroke in small units aren't reported as 0" {
+  samples = traced(150, 0.5e-5, 1, t => loops(t) * 1e-5)
+  for line in report(Refit(samples, 1e-5), []).lines()[1..3] {
+    expect number_after("largest error ", line) > 0.0 and number_after("mean error ", line) > 0.0
+  }
+}
