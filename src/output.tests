@@ -147,3 +147,17 @@ test "the errors of a stroke in small units aren't reported as 0" {
     expect number_after("largest error ", line) > 0.0 and number_after("mean error ", line) > 0.0
   }
 }
+
+test "each reported error is right to a thousandth of the tolerance, in any units" {
+  tolerance =
+    each(1.0, 1.6, 9.9) * each(1e-99, 1e-30, 1e-13, 1e-12, 1e-5, 1e-3, 0.01, 0.1, 1.0, 1e6, 1e96)
+  samples = traced(60, 0.5 * tolerance, 1, t => loops(t / 3.0) * tolerance)
+  refit = Refit(samples, tolerance)
+  lines = report(refit, []).lines()
+
+  for (line, pieces) in [(lines[1], refit.old_pieces), (lines[2], refit.fit.pieces)] {
+    errors = measure.errors(samples, pieces)
+    expect (number_after("largest error ", line) - errors.largest).abs() <= tolerance / 1000.0
+    expect (number_after("mean error ", line) - errors.mean).abs() <= tolerance / 1000.0
+  }
+}
