@@ -33,6 +33,8 @@
 ## Other rules
 - A handle is anything that an artist can drag: each end, each join, and two control points a piece.
 - A sample's reported error is its distance from the nearest point of the piece that stands for it.
+- Errors are reported to four places, and one more for each factor of ten that the tolerance is
+  below 1. From a tolerance of 1e-9 down, they're given in full.
 - An old fit that isn't valid is marked so in the report, and the handles saved may then be negative.
 - If the search can't match a valid old fit even with no detected corners, the old fit is the result.
   But if that swings wide, a slower search with many more directions is tried first.

@@ -6,7 +6,7 @@ import ./measure
 import ./pressure { Reading }
 import ./refit { Refit }
 import ./smooth { is_smooth_join }
-import ./stroke { Point, Samples }
+import ./stroke { Point, Samples, Tolerance }
 import ./swing
 
 // Numbers are written in full, since rounding could move an end or take a sample out of tolerance.
@@ -54,12 +54,12 @@ fn drawn(fit: Fit, index: Size) -> DrawnPiece {
 fn pair(point: Point) -> [F64; 2] { [point.x, point.y] }
 
 pub fn report(refit: Refit, track: [Reading]) -> Text {
-  (samples, pieces) = (refit.fit.samples, refit.fit.pieces)
+  (samples, tolerance, pieces) = (refit.fit.samples, refit.fit.tolerance, refit.fit.pieces)
   verdict = if refit.is_old_valid() { "" } else { " (not valid)" }
   """
     samples: {samples.size}
-    old fit{verdict}: {summary(samples, refit.old_pieces)}
-    new fit: {summary(samples, pieces)}
+    old fit{verdict}: {summary(samples, tolerance, refit.old_pieces)}
+    new fit: {summary(samples, tolerance, pieces)}
     corners: {refit.detected.size} detected, {refit.fit.corners.size} kept
     pressure: {track.size.with_noun("stop", "stops")}
     handles saved: {handles(refit.old_pieces) - handles(pieces)}{warning(refit.fit)}
@@ -72,10 +72,18 @@ fn warning(fit: Fit) -> Str {
   "\nwarning: the curve may swing wide between samples, since only the old fit had so few pieces"
 }
 
-fn summary(samples: Samples, pieces: [Piece]) -> Text {
+fn summary(samples: Samples, tolerance: Tolerance, pieces: [Piece]) -> Text {
   errors = measure.errors(samples, pieces)
   size = "{pieces.size.with_noun("piece", "pieces")}, {handles(pieces)} handles"
-  "{size}, largest error {errors.largest.to_fixed(4)}, mean error {errors.mean.to_fixed(4)}"
+  (largest, mean) = (error_text(errors.largest, tolerance), error_text(errors.mean, tolerance))
+  "{size}, largest error {largest}, mean error {mean}"
+}
+
+// The stroke may be in any units, so a smaller tolerance gets more places. Where there would be too
+// many zeros to count, the error is given in full, with an exponent.
+fn error_text(error: F64, tolerance: Tolerance) -> Text {
+  extra_places = (-tolerance.log10()).floor().to_int_clamped(low: 0)
+  if extra_places <= 8 { error.to_fixed(4 + extra_places) } else { "{error}" }
 }
 
 // An artist can drag each piece's two control points, each join, and the two ends.
