@@ -67,7 +67,8 @@ These are proved outright, for any run that finishes:
 - If the old fit passes the first three checks, the result has no more pieces than it.
 - Only corners that were detected are kept.
 - The pressure stops are in order. Where the curve passes each sample, the track has that sample's
-  pressure, to within the pressure tolerance that was read from the options.
+  pressure, to within the pressure tolerance that was read from the options. Every stop is one
+  sample's own pressure, where the curve passes that sample.
 - A drawing has exactly its fit's curves and its track's stops, and marks every join that isn't
   smooth as a corner. The proof stops there, short of turning the drawing into JSON.
 - The curves that are written and the report are made from the same fit and track.

@@ -45,6 +45,11 @@ spec fn is_on_ramp(from: Reading, to: Reading, at: F64, pressure: F64, tolerance
 pub fn track(fit: Fit, tolerance: Pressure) -> List<Reading> {
   claim is_track_of(result, fit, tolerance)
 
+  // No stop is made up. Otherwise a jump from 0 to 1 at each sample would do for any stroke.
+  claim every stop in result {
+    any index in 0..fit.samples.size { is_reading_of(stop, fit, index) }
+  }
+
   thinned(readings_of(fit), tolerance)
 }
 
@@ -100,6 +105,10 @@ fn thinned(readings: [Reading], tolerance: Pressure) -> List<Reading> {
   proved require readings.size > 0 and is_in_order(readings)
 
   claim is_in_order(result)
+  claim every stop in result {
+    any reading in readings { identical(stop, reading) }
+  }
+
   claim every reading in readings {
     has_pressure(result, reading.at, reading.pressure, tolerance)
   }
