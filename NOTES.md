@@ -18,6 +18,9 @@
   corner is given up. A pinned corner never is.
 - **What if the search can't match a valid old fit that has a kink?** No result could keep both rules
   4 and 5, so the program stops and writes nothing. legacy/ makes no kinks, but the real module may.
+- **Should a tolerance that's finer than the coordinates' own digits be refused?** Here it's accepted,
+  and rule 1 then holds only as floats round it. With coordinates near 100 and a tolerance of 1e-15,
+  the report shows an error of 2e-13.
 - **May pressure add pieces?** Here it never does, since that could break rule 4. It has a track of
   its own along the curve, whose stops are reported but aren't counted as handles.
 

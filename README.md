@@ -37,7 +37,8 @@ The tolerance and the errors are about the samples. Between two that are far apa
 bow by up to half their distance. Rarely, only an old fit that swings wider has few enough pieces,
 and then the report ends with a warning.
 
-It exits with 2 for a bad option or stroke, and with 3 if the curves couldn't be written.
+It exits with 2 for a bad option or stroke, with 3 if the curves couldn't be written, and with 101
+if the curve fails one of the checks below.
 
 ## How it works
 legacy/ has the old module, which runs in a sandbox. src/corners.stet finds the corners. Between
@@ -57,7 +58,7 @@ program would stop and write nothing. All distances and pressures are as floatin
 gives them.
 - Every sample is within the tolerance of a point on the curve, and each piece passes its samples in
   order.
-- The stroke's ends are kept exactly, and each pinned sample is exactly an end of a piece.
+- The stroke's ends are kept exactly, and a piece ends exactly at each pinned position.
 - Neighboring pieces share an endpoint.
 - Each join is smooth, unless it's at a pinned position or a kept corner. Each kept corner is a join.
 
@@ -77,6 +78,7 @@ These are proved outright, for any run that finishes:
 - The formulas for a point on a cubic and for a smooth join. The checks and the proofs rely on both.
 - That the search always finds a curve that passes the check, that the check accepts the old
   module's fits, and that the old fit is the one that the module gave.
+- Where the stroke passes a pinned position twice, that there's a join on the pass that was pinned.
 - Which corners are detected, which are given up, and that no other join but a pin is marked as one.
 - That the search's curves don't swing wide between samples, and nor does a flick's finished curve.
 - That the route is the shortest on offer, and that a stroke's units make no difference.
