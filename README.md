@@ -34,8 +34,8 @@ each stop to the next, and `at` is a piece's index plus a parameter on it. Stops
 are a jump, as where the pen pressed without moving.
 
 The tolerance and the errors are about the samples. Between two that are far apart, the curve may
-bow by up to half their distance. Rarely, only an old fit that swings wider has few enough pieces,
-and then the report ends with a warning.
+bow by up to half their distance, plus the tolerance. Rarely, only an old fit that swings wider has
+few enough pieces, and then the report ends with a warning.
 
 It exits with 2 for a bad option or stroke, with 3 if the curves couldn't be written, and with 101
 if the curve fails one of the checks below.
@@ -49,7 +49,7 @@ wide between samples (src/swing.stet).
 
 On synthetic handwriting it saves 40% to 75% of the handles, though a simple, clean stroke may have
 none to save. It takes about 0.15 s for 1,000 samples, or 1 s if the pen only trembles in place. The
-slowest case found is 9 s, on the rare stroke that needs a second search to match the old fit.
+slowest case found takes 9 s for 1,000, where it needs a second search to match the old fit.
 
 ## What's proved
 Nothing is proved about the C or the search. **These rules are checked on every run,** and it's
@@ -82,6 +82,7 @@ These are proved outright, for any run that finishes:
 - Which corners are detected, which are given up, and that no other join but a pin is marked as one.
 - That the search's curves don't swing wide between samples, and nor does a flick's finished curve.
 - That the route is the shortest on offer, and that a stroke's units make no difference.
-- Everything in the report, including its warning. Its errors are compared with a walk along the curves.
+- Everything in the report, including its warning. Its errors are compared with a walk along the
+  curves.
 - Reading the options and the CSV, and writing the JSON. test/long_stroke.py checks the written
   curves and the report of them for 30,000 samples, with none of the program's code.
