@@ -1,28 +1,11 @@
 # Notes
 
 ## Open questions about the spec
-- **The old C module wasn't supplied.** legacy/ stands in for it, written from the spec's
-  description: a least-squares fitter for one cubic, and a split at the worst point. The handles
-  saved are counted against that, and the real module may give other counts.
-- **What makes an old fit "valid"?** Here, it keeps rules 1 to 3 below. The old module knows nothing
-  of pins, so it's run on each stretch between them. It isn't faulted for ignoring pressure or for
-  missing a corner that nobody pinned.
-- **Is an old fit that swings wide between samples still valid?** Here it is, since it passes every
-  sample. So if no search can match its count, it's the result, and the report ends with a warning.
-  It may then be far off the canvas. If such a fit were called invalid, the result would never swing
-  wide, but would now and then have more pieces than the old fit.
-- **How far may the curve bow between two samples that are far apart?** The spec speaks only of the
-  samples, so it may bow as far as it can without swinging wide. A ruled line 380 long, between dense
-  samples, has bowed by 57 where the old fit kept within 1. A tighter limit would cost pieces.
-- **What if a detected corner would cost more pieces than the old fit has?** Rule 4 wins, and the
-  corner is given up. A pinned corner never is.
 - **What if the search can't match a valid old fit that has a kink?** No result could keep both rules
   4 and 5, so the program stops and writes nothing. legacy/ makes no kinks, but the real module may.
 - **Should a tolerance that's finer than the coordinates' own digits be refused?** Here it's accepted,
   and rule 1 then holds only as floats round it. With coordinates near 100 and a tolerance of 1e-15,
   the report shows an error of 2e-13.
-- **May pressure add pieces?** Here it never does, since that could break rule 4. It has a track of
-  its own along the curve, whose stops are reported but aren't counted as handles.
 
 ## Rules that must always hold
 1. Every point that I drew is within the tolerance of the finished curve.
@@ -34,6 +17,12 @@
 7. The errors that are reported are measured from the curves, and not taken from the fitter.
 
 ## Other rules
+- legacy/ stands in for the old module, and the handles saved are counted against it. It knows
+  nothing of pins, so it's run on each stretch between them.
+- An old fit is valid if it keeps rules 1 to 3, even if it swings wide or bends a ruled line.
+- A detected corner gives way to rule 4. A pinned corner never does.
+- Pressure never adds a piece. Its stops are reported, but aren't counted as handles.
+- A step that isn't a ruled line may bow as far as it can without swinging wide.
 - A handle is anything that an artist can drag: each end, each join, and two control points a piece.
 - A sample's reported error is its distance from the nearest point of the piece that stands for it.
 - Errors are reported to four places, and one more for each factor of ten that the tolerance is
