@@ -98,3 +98,12 @@ test "input that can't be read is refused" with scenarios {
     expect run_command("", input: "x,y\n") == refusal("the stroke has no samples")
   })
 }
+
+test "a thousand pieces are counted without a comma" with scenarios {
+  pins = "x,y,pin\n" + List.filled_by(1001, i => "{3 * i},0,1\n").join("")
+  with_tool(() => {
+    report = run_command("", input: pins).stderr
+    expect report.contains("old fit: 1000 pieces, 3001 handles")
+    expect report.contains("new fit: 1000 pieces, 3001 handles")
+  })
+}
