@@ -161,3 +161,17 @@ test "each reported error is right to a thousandth of the tolerance, in any unit
     expect (number_after("mean error ", line) - errors.mean).abs() <= tolerance / 1000.0
   }
 }
+
+test "every count in the report is plain digits, however large" {
+  zigzag = List.filled_by(1202, i => (F64(40 * i), F64(40 * (i % 2))))
+  refit = Refit(traced(4 * 1201 + 1, 0.0, 0, t => polygon(zigzag, t)), 1.0)
+  track = List.filled(1000, Reading { at: 0.0, pressure: 1.0 })
+  text = report(refit, track)
+
+  // The errors are the only other numbers, and each has a decimal point.
+  counts = text.words().filter(word => word[0].is_digit() and not word.contains("."))
+  expect counts.size == 9
+  for count in counts {
+    expect count.parse_digits(10) is some(number) and number >= 1000
+  }
+}

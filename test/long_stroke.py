@@ -131,4 +131,4 @@ pins = {row[:2] for row in rows if row[3]} - {rows[0][:2], rows[-1][:2]}
 corners = {tuple(piece["points"][3]) for piece in drawing["pieces"] if piece["ends_in_corner"]}
 assert pins < corners, "a pin isn't marked as a corner, or no other corner is"
 assert f" detected, {len(corners - pins)} kept\n" in run.stderr
-assert f"pressure: {len(stops):,} stops\n" in run.stderr
+assert f"pressure: {len(stops)} stops\n" in run.stderr
