@@ -61,7 +61,7 @@ pub fn report(refit: Refit, track: [Reading]) -> Text {
     old fit{verdict}: {summary(samples, tolerance, refit.old_pieces)}
     new fit: {summary(samples, tolerance, pieces)}
     corners: {refit.detected.size} detected, {refit.fit.corners.size} kept
-    pressure: {track.size.with_noun("stop", "stops")}
+    pressure: {counted(track.size, "stop")}
     handles saved: {handles(refit.old_pieces) - handles(pieces)}{warning(refit.fit)}
     """
 }
@@ -74,9 +74,14 @@ fn warning(fit: Fit) -> Str {
 
 fn summary(samples: Samples, tolerance: Tolerance, pieces: [Piece]) -> Text {
   errors = measure.errors(samples, pieces)
-  size = "{pieces.size.with_noun("piece", "pieces")}, {handles(pieces)} handles"
+  size = "{counted(pieces.size, "piece")}, {handles(pieces)} handles"
   (largest, mean) = (error_text(errors.largest, tolerance), error_text(errors.mean, tolerance))
   "{size}, largest error {largest}, mean error {mean}"
+}
+
+// Scripts read the report, and `with_noun` would give a count a thousands comma.
+fn counted(count: Size, noun: Str) -> Text {
+  if count == 1 { "1 {noun}" } else { "{count} {noun}s" }
 }
 
 // The stroke may be in any units, so a smaller tolerance gets more places. Where there would be too

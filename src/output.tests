@@ -164,7 +164,7 @@ test "each reported error is right to a thousandth of the tolerance, in any unit
 
 test "every count in the report is plain digits, however large" {
   zigzag = List.filled_by(1202, i => (F64(40 * i), F64(40 * (i % 2))))
-  refit = Refit(traced(4 * 1201 + 1, 0.0, 0, t => polygon(zigzag, t)), 1.0)
+  refit = Refit(traced(20 * 1201 + 1, 0.4, 0, t => polygon(zigzag, t)), 1.0)
   track = List.filled(1000, Reading { at: 0.0, pressure: 1.0 })
   text = report(refit, track)
 
