@@ -107,3 +107,25 @@ test "a thousand pieces are counted without a comma" with scenarios {
     expect report.contains("new fit: 1000 pieces, 3001 handles")
   })
 }
+
+test "a tolerance that's too fine for the coordinates is refused" with scenarios {
+  (options, rows) =
+    each(("-t 1e-15", "100,100\n103,101\n106,100"), ("-t 2.9e-10", "0,0\n0,-300"), ("", "2e12,0"))
+
+  with_tool(() => {
+    refused = run_command(options, input: "x,y\n{rows}\n")
+    expect refused.exit_code == 2 and refused.stdout == "" and refused.stderr.contains("too fine")
+  })
+}
+
+test "a tolerance that's only just wide enough is accepted" with scenarios {
+  tolerance = each("3e-10", "3.1e-10")
+  with_tool(() => {
+    accepted = run_command("-t {tolerance}", input: "x,y\n0,0\n0,-300\n")
+    expect accepted.exit_code == 0
+    expect accepted.stdout
+      == `{"pieces":[{"points":[[0,0],[0,-100],[0,-200],[0,-300]],`
+        + `"ends_in_corner":false}],"pressure":[{"at":0,"pressure":1},{"at":1,"pressure":1}]}`
+        + "\n"
+  })
+}
