@@ -89,3 +89,9 @@ pub fn polygon(vertices: [(F64, F64)], t: F64) -> Point {
 }
 
 pub const letter_z: List<(F64, F64)> = [(0.0, 0.0), (80.0, 0.0), (0.0, 60.0), (80.0, 60.0)]
+
+// Reads a number from a line of the report.
+pub fn number_after(label: Str, line: Str) -> F64 {
+  rest = line.cut_text(label).1 else panic("the line has the label")
+  rest.cut(',').0.to_float() else panic("a number follows it")
+}

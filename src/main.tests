@@ -1,5 +1,7 @@
 // These tests run the real main on a simulated machine.
+import vectors { vec2 }
 import server/scenarios { CommandResult, run_command, start_command }
+import ./drawings { loops, number_after, traced }
 
 fn with_tool(scene: fn()) {
   scenarios.run(main, autostart: false, files: [("line.csv", "x,y\n0,0\n3,0\n6,0\n")], scene)
@@ -127,5 +129,24 @@ test "a tolerance that's only just wide enough is accepted" with scenarios {
       == `{"pieces":[{"points":[[0,0],[0,-100],[0,-200],[0,-300]],`
         + `"ends_in_corner":false}],"pressure":[{"at":0,"pressure":1},{"at":1,"pressure":1}]}`
         + "\n"
+  })
+}
+
+test "a tolerance is either kept, or refused for the largest coordinate" with scenarios {
+  (size, share) = (each(1e-80, 1.0, 1e90), each(1e-17, 1e-14, 0.99e-12, 1.01e-12, 1e-9))
+  (x, y) = each((900.0, 800.0), (-900.0, 0.0), (0.0, 900.0), (800.0, -900.0))
+  var points = traced(20, 0.5, 1, loops).map(sample => sample.point)
+  points[each(0, 7, 19)] = vec2(x, y)
+
+  tolerance = share * 900.0 * size
+  rows = points.map(point => "{point.x * size},{point.y * size}\n").join("")
+  with_tool(() => {
+    run = run_command("-t {tolerance}", input: "x,y\n{rows}")
+    if share < 1e-12 {
+      expect run.exit_code == 2 and run.stdout == "" and run.stderr.contains("too fine")
+    } else {
+      expect run.exit_code == 0
+      expect number_after("largest error ", run.stderr.lines()[2]) <= tolerance
+    }
   })
 }

@@ -1,5 +1,7 @@
 import vectors { vec2 }
-import ./drawings { Jot, Scribble, letter_z, loops, polygon, scribbled, through, traced }
+import ./drawings {
+  Jot, Scribble, letter_z, loops, number_after, polygon, scribbled, through, traced,
+}
 import ./fitter { Fitter }
 
 test "the curves read back exactly" (jots: Scribble) {
@@ -88,11 +90,6 @@ fn walked_errors(samples: Samples, pieces: [List<Point>]) -> (F64, F64) {
   }
 
   (distances.max() else panic("there's a sample"), distances.sum() / F64(samples.size))
-}
-
-fn number_after(label: Str, line: Str) -> F64 {
-  rest = line.cut_text(label).1 else panic("the line has the label")
-  rest.cut(',').0.to_float() else panic("a number follows it")
 }
 
 test "the report's errors are those of the curves that were written, and of the old ones" {
