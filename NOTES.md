@@ -3,9 +3,6 @@
 ## Open questions about the spec
 - **What if the search can't match a valid old fit that has a kink?** No result could keep both rules
   4 and 5, so the program stops and writes nothing. legacy/ makes no kinks, but the real module may.
-- **Should a tolerance that's finer than the coordinates' own digits be refused?** Here it's accepted,
-  and rule 1 then holds only as floats round it. With coordinates near 100 and a tolerance of 1e-15,
-  the report shows an error of 2e-13.
 
 ## Rules that must always hold
 1. Every point that I drew is within the tolerance of the finished curve.

@@ -38,7 +38,8 @@ bow by up to half their distance, plus the tolerance. Rarely, only an old fit th
 few enough pieces, and then the report ends with a warning.
 
 It exits with 2 for a bad option or stroke, with 3 if the curves couldn't be written, and with 101
-if the curve fails one of the checks below.
+if the curve fails one of the checks below. A tolerance that's less than 1e-12 times the largest
+coordinate, ignoring signs, is refused as too fine, with 2.
 
 ## How it works
 legacy/ has the old module, which runs in a sandbox. src/corners.stet finds the corners. Between

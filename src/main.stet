@@ -56,6 +56,10 @@ fn report_error(exit_code: u8, message: Str) -> u8 {
 fn main() -> u8 {
   options = cli.read<Options>("fewer-curves") catch e { return cli.report(e) }
   samples = read_stroke(options.file) catch e { return report_error(2, e.message) }
+  if stroke.is_too_fine(samples, options.tolerance) {
+    return report_error(2, "the tolerance {options.tolerance} is too fine for these coordinates")
+  }
+
   refit = Refit(samples, options.tolerance)
   track = pressure.track(refit.fit, options.pressure_tolerance)
 

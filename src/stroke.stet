@@ -15,6 +15,11 @@ pub type Samples = List<Sample> where it.size > 0
 
 pub data Unreadable { message: Text }
 
+// A float has about 16 digits, so with a finer tolerance, rounding could take a curve outside it.
+pub fn is_too_fine(samples: [Sample], tolerance: Tolerance) -> Bool {
+  samples.any(sample => tolerance < 1e-12 * sample.point.max_abs_component())
+}
+
 const columns: List<Text> = ["x", "y", "pressure", "pin"]
 
 // Reads a header and then a row for each sample. Only the columns x and y are required.
