@@ -150,6 +150,16 @@ test "an old fit that's kept is smooth, and has none of the corners that were de
   }
 }
 
+test "a valid old fit with a kink is written if the search can't match it" {
+  samples = through([(0.0, 0.0), (5.0, 0.0), (10.0, 0.0), (15.0, 2.0), (20.0, 4.0)])
+  old_answer = Refit(pinned(samples, [2]), 1.0).old_pieces
+  with Fitter = NeighborsOnly { old_answer } {
+    refit = Refit(samples, 1.0)
+    expect refit.fit.pieces == old_answer and refit.fit.ends_in_corner(0)
+    expect output.report(refit, []).lines().has("corners: 0 detected, 0 kept")
+  }
+}
+
 // With no old fit, the search's kinked pieces would be the result. With one, its own would be.
 test "a fitter that ignores its directions stops the program, in either fit" {
   samples = through([(0.0, 0.0), (10.0, 0.0), (20.0, 5.0)])
