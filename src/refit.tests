@@ -1,3 +1,4 @@
+import json
 import sim
 import tasks
 import vectors { vec2 }
@@ -157,6 +158,30 @@ test "a valid old fit with a kink is written if the search can't match it" {
     refit = Refit(samples, 1.0)
     expect refit.fit.pieces == old_answer and refit.fit.ends_in_corner(0)
     expect output.report(refit, []).lines().has("corners: 0 detected, 0 kept")
+  }
+}
+
+// An old fit that was cut at pins has kinks there, once the pins are gone.
+test "any valid old fit that's unmatched is written, with just its kinks marked" (
+  jots: Scribble,
+  zoom: Zoom,
+  cuts: List<u8>,
+) {
+  samples = scribbled(jots, zoom.cell_size)
+  trail = Trail(samples)
+  old_answer = Refit(pinned(samples, cuts.first_items(3)), 1.0).old_pieces
+  if old_answer.size >= trail.spots.size - 1 { return }
+
+  with Fitter = NeighborsOnly { old_answer } {
+    refit = Refit(samples, 1.0)
+    expect refit.fit.pieces == old_answer and refit.fit.corners.is_empty()
+    expect refit.detected.size == corners.detect(trail, 1.0).size
+
+    written = json.decode<output.Drawing>(output.curves(refit, [])).pieces
+    for k in 1..written.size {
+      is_kink = not is_smooth(old_answer[k - 1].curve, old_answer[k].curve)
+      expect written[k - 1].ends_in_corner == is_kink
+    }
   }
 }
 
