@@ -1,15 +1,15 @@
 # Notes
 
 ## Open questions about the spec
-- **What if the search can't match a valid old fit that has a kink?** No result could keep both rules
-  4 and 5, so the program stops and writes nothing. legacy/ makes no kinks, but the real module may.
+None.
 
 ## Rules that must always hold
 1. Every point that I drew is within the tolerance of the finished curve.
 2. The curve starts and ends exactly where I did, and has a join exactly on each corner that I pinned.
 3. The curve has no gaps: each piece starts exactly where the one before it ends.
 4. I never get more pieces than a valid old fit would have given me.
-5. The curve is smooth at every join but a pinned or detected corner.
+5. Every join that isn't smooth is marked as a corner. It's a pinned or detected corner, or else a
+   kink in a valid old fit that the search couldn't match.
 6. The pressure along the curve is within its own tolerance of how hard I pressed.
 7. The errors that are reported are measured from the curves, and not taken from the fitter.
 
@@ -27,6 +27,7 @@
 - An old fit that isn't valid is marked so in the report, and the handles saved may then be negative.
 - If the search can't match a valid old fit even with no detected corners, the old fit is the result.
   But if that swings wide, a slower search with many more directions is tried first.
+  An old fit's kinks count as neither detected nor kept.
 - A curve swings wide if it may leave the line between two neighboring samples by more than half
   that line's length plus the tolerance.
 - A corner is a turn of at least 45 degrees between arms six tolerances long, where the stroke

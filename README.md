@@ -61,7 +61,8 @@ gives them.
   order.
 - The stroke's ends are kept exactly, and a piece ends exactly at each pinned position.
 - Neighboring pieces share an endpoint.
-- Each join is smooth, unless it's at a pinned position or a kept corner. Each kept corner is a join.
+- Each join is smooth, unless it's at a pinned position or a kept corner, or the whole curve is the
+  old fit. Each kept corner is a join.
 
 These are proved outright, for any run that finishes:
 - The curve is checked against the samples that were read, at the tolerance that was read from the

@@ -9,6 +9,7 @@ pub type Fit {
   pub readonly tolerance: Tolerance,
   pub readonly pieces: List<Piece>,
   pub readonly corners: Set<Size>,  // The samples of its corners, other than the pinned ones.
+  pub readonly may_kink: Bool,      // Whether its other joins are excused from being smooth.
 }
   claim @pieces.size > 0
 
@@ -38,7 +39,8 @@ pub type Fit {
 
   // They meet smoothly, except at a corner or a pin.
   claim every k in 1..@pieces.size {
-    is_smooth_join(@pieces[k - 1].curve, @pieces[k].curve)
+    @may_kink
+      or is_smooth_join(@pieces[k - 1].curve, @pieces[k].curve)
       or is_corner(@samples, @corners, @pieces[k].first)
   }
 
@@ -72,30 +74,35 @@ pub fn Fit.checked(
   tolerance: Tolerance,
   take pieces: List<Piece>,
   take corners: Set<Size>,
+  may_kink: Bool = false,
 ) -> Fit? {
   claim (result is not none)
-    == old (is_valid(samples, tolerance, pieces) and has_right_joins(samples, pieces, corners))
+    == old (is_valid(samples, tolerance, pieces)
+      and has_right_joins(samples, pieces, corners, may_kink))
 
   claim if result is some(fit) {
     identical(fit.samples, old samples)
       and identical(fit.tolerance, tolerance)
       and identical(fit.pieces, old pieces)
       and identical(fit.corners, old corners)
+      and fit.may_kink == may_kink
   }
 
   if not is_valid(samples, tolerance, pieces) { return none }
-  if not has_right_joins(samples, pieces, corners) { return none }
-  Fit { samples, tolerance, pieces, corners }
+  if not has_right_joins(samples, pieces, corners, may_kink) { return none }
+  Fit { samples, tolerance, pieces, corners, may_kink }
 }
 
 // Whether a piece is followed by one that may set off in another direction.
 pub fn Fit.ends_in_corner(self, index: Size) -> Bool {
-  index + 1 < @pieces.size and is_corner(@samples, @corners, @pieces[index + 1].first)
+  next = @pieces.get(index + 1) else return false
+  is_corner(@samples, @corners, next.first) or not is_smooth_join(@pieces[index].curve, next.curve)
 }
 
-fn has_right_joins(samples: [Sample], pieces: [Piece], corners: Set<Size>) -> Bool {
+fn has_right_joins(samples: [Sample], pieces: [Piece], corners: Set<Size>, may_kink: Bool) -> Bool {
   are_joins(corners, pieces) and every k in 1..pieces.size {
-    is_smooth_join(pieces[k - 1].curve, pieces[k].curve)
+    may_kink
+      or is_smooth_join(pieces[k - 1].curve, pieces[k].curve)
       or is_corner(samples, corners, pieces[k].first)
   }
 }

@@ -21,6 +21,9 @@ pub type Refit {
   // It has no corners of its own making.
   claim every corner in @fit.corners { @detected.has(corner) }
 
+  // Only the old fit may have a kink anywhere else.
+  claim if @fit.may_kink { @fit.pieces == @old_pieces }
+
 // Pieces, and how many of the detected corners they were cut at, starting with the sharpest.
 data Proposal { pieces: List<Piece>, kept: Size }
 
@@ -40,10 +43,11 @@ pub fn Refit.new(samples: Samples, tolerance: Tolerance) -> Refit {
     else Proposal { pieces: last_resort(samples, trail, tolerance, old_pieces), kept: 0 }
 
   detected = corner_spots.map(spot => trail.first_sample(spot))
-  fit = Fit.checked(samples, tolerance, proposal.pieces, Set.of(detected[..proposal.kept]))
-    else panic(
-      "each piece has been checked, and the fitter keeps to the directions that it's given"
-    )
+  kept = Set.of(detected[..proposal.kept])
+  may_kink = proposal.pieces == old_pieces
+  fit = Fit.checked(samples, tolerance, proposal.pieces, kept, may_kink) else panic(
+    "each piece has been checked, and the fitter keeps to the directions that it's given"
+  )
 
   Refit { fit, old_pieces, detected }
 }

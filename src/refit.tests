@@ -185,8 +185,8 @@ test "any valid old fit that's unmatched is written, with just its kinks marked"
   }
 }
 
-// With no old fit, the search's kinked pieces would be the result. With one, its own would be.
-test "a fitter that ignores its directions stops the program, in either fit" {
+// The search's pieces are within the limit, with or without an old fit, and they have a kink.
+test "a fitter that ignores the search's directions stops the program" {
   samples = through([(0.0, 0.0), (10.0, 0.0), (20.0, 5.0)])
   straight = fitter.old_pieces(samples[..2], 1.0)
     + fitter.old_pieces(samples[1..], 1.0).map(piece => Piece { ..piece, first: 1, last: 2 })
