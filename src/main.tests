@@ -150,3 +150,31 @@ test "a tolerance is either kept, or refused for the largest coordinate" with sc
     }
   })
 }
+
+// Its old fit is one piece, which bows by 73 along the top.
+fn staple(pin: Str) -> Text {
+  "x,y,pin\n0,0,\n0,9,\n0,9,{pin}\n300,9,{pin}\n300,9,\n300,0,\n"
+}
+
+test "a warning names the step that strays, and pinning its samples straightens it" with scenarios {
+  with_tool(() => {
+    bowed = run_command("", input: staple(""))
+    expect bowed.exit_code == 0
+    expect bowed.stdout
+      == `{"pieces":[{"points":[[0,0],[0,109.0873786407767],`
+        + `[300,109.08737864077675],[300,0]],"ends_in_corner":false}],`
+        + `"pressure":[{"at":0,"pressure":1},{"at":1,"pressure":1}]}`
+        + "\n"
+    expect bowed.stderr.lines()[6..].join("\n")
+      == "warning: the curve may stray between samples 3 and 4; pin both to keep it straight"
+
+    straight = run_command("", input: staple("1"))
+    expect straight.exit_code == 0 and not straight.stderr.contains("warning")
+    expect straight.stdout
+      == `{"pieces":[{"points":[[0,0],[0,3],[0,6],[0,9]],"ends_in_corner":true},`
+        + `{"points":[[0,9],[100,9],[200,9],[300,9]],"ends_in_corner":true},`
+        + `{"points":[[300,9],[300,6],[300,3],[300,0]],"ends_in_corner":false}],`
+        + `"pressure":[{"at":0,"pressure":1},{"at":3,"pressure":1}]}`
+        + "\n"
+  })
+}
