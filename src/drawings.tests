@@ -95,3 +95,64 @@ pub fn number_after(label: Str, line: Str) -> F64 {
   rest = line.cut_text(label).1 else panic("the line has the label")
   rest.cut(',').0.to_float() else panic("a number follows it")
 }
+
+// Short freehand runs, with rests and a few pins, and up to three jumps between them. Most of the
+// jumps are ruled lines, but some are too short, or come two in a row.
+pub fn with_jumps(seed: Int) -> Samples {
+  var rng = random.new(seed)
+  var point = vec2(0.0, 0.0), angle = tau * rng.float()
+  var samples: List<Sample> = [Sample { point }]
+  for run in 0..rng.between(2, 4) {
+    if run > 0 {
+      angle += (rng.float() - 0.5) * [0.0, 0.5, 5.0][rng.below(3)]
+      point += vec2(angle.cos(), angle.sin()) * (15.0 + 400.0 * rng.float())
+      samples.push(Sample { point })
+      angle += (rng.float() - 0.5) * [0.0, 0.5, 5.0][rng.below(3)]
+    }
+
+    for _ in 0..rng.between(0, 8) {
+      angle += rng.float() - 0.5
+      if rng.below(8) > 0 {
+        point += vec2(angle.cos(), angle.sin()) * (1.0 + 6.0 * rng.float())
+      }
+
+      samples.push(Sample { point, is_pinned: rng.below(30) == 0 })
+    }
+  }
+
+  samples
+}
+
+// A slow model of the rule for a ruled line, for the step from this sample to the next.
+pub fn is_ruled(samples: Samples, tolerance: F64, at: Size) -> Bool {
+  (from, to) = (samples[at].point, samples[at + 1].point)
+  before = samples[..at].last_where(sample => sample.point != from)?.point else from
+  after = samples[at + 1..].first_where(sample => sample.point != to)?.point else to
+  length = (to - from).length()
+  length >= 20.0 * tolerance
+    and length >= 10.0 * (from - before).length()
+    and length >= 10.0 * (after - to).length()
+}
+
+// Walks the curve from each sample to the next, and returns how far it gets from their segment.
+pub fn bows(samples: Samples, pieces: [Piece]) -> List<F64> {
+  var found = List<F64>()
+  for piece in pieces {
+    for offset in 1..piece.places.size {
+      (from, to) = (samples[piece.first + offset - 1].point, samples[piece.first + offset].point)
+      (low, high) = (piece.places[offset - 1], piece.places[offset])
+      way = (to - from).normalize_or_zero()
+
+      var farthest = 0.0
+      for step in 0..=200 {
+        point = piece.curve.at(low + (high - low) * F64(step) / 200.0)
+        nearest = from + way * (point - from).dot(way).clamp(0.0, (to - from).length())
+        farthest = max(farthest, (point - nearest).length())
+      }
+
+      found.push(farthest)
+    }
+  }
+
+  found
+}

@@ -4,8 +4,8 @@ import tasks
 import vectors { vec2 }
 import ./curve { Cubic }
 import ./drawings {
-  Scribble, Zoom, flick, is_smooth, letter_z, loops, polygon, scribbled, stays_close, through,
-  traced,
+  Scribble, Zoom, bows, flick, is_ruled, is_smooth, letter_z, loops, polygon, scribbled,
+  stays_close, through, traced, with_jumps,
 }
 import ./measure
 import ./output
@@ -297,3 +297,63 @@ test "no finished curve swings wide without a warning, and the search's own gets
 }
 
 fn has_warning(refit: Refit) -> Bool { output.report(refit, []).contains("warning: ") }
+
+// Returns the first sample of each step that the report's last lines name, counting from 0.
+fn named_steps(refit: Refit) -> List<Int> {
+  var steps = List<Int>()
+  report = output.report(refit, [])
+  for line in report.lines()[6..] {
+    from = line.words().get(7)?.to_int() else panic("a warning names a sample")
+    expect line
+      == "warning: the curve may stray between samples {from} and {from + 1}; "
+        + "pin both to keep it straight"
+    steps.push(from - 1)
+  }
+
+  steps
+}
+
+// Returns how many steps were named.
+fn check_warnings(refit: Refit) -> Int {
+  (samples, named) = (refit.fit.samples, named_steps(refit))
+  expect named.is_sorted() and Set.of(named).size == named.size
+  for at, bow in bows(samples, refit.fit.pieces) {
+    length = (samples[at + 1].point - samples[at].point).length()
+    is_line = is_ruled(samples, 1.0, at)
+    if not named.has(at) {
+      expect bow <= 1e-9 + if is_line { 1.0 } else { 1.0 + length / 2.0 }
+    } else if is_line {
+      expect bow > 0.99
+    } else {
+      expect length > 0.0 and refit.fit.pieces == refit.old_pieces
+    }
+  }
+
+  named.size
+}
+
+// With so poor a fitter, the result is the old fit, unless that's no better than a piece a step.
+// It has one answer for the whole stroke, so the pins are taken out.
+fn unmatched(take samples: Samples) -> Refit {
+  for edit sample in samples { sample.is_pinned = false }
+  old_answer = fitter.old_pieces(samples, 1.0)
+  if old_answer.size == Trail(samples).spots.size - 1 { return Refit(samples, 1.0) }
+  with Fitter = NeighborsOnly { old_answer } { return Refit(samples, 1.0) }
+}
+
+test "each step that strays is named once, in order, and pinning it makes it straight" {
+  var warnings = 0
+  is_flick = each(false, true)
+  for seed in 0..150 {
+    samples = if is_flick { flick(seed) } else { with_jumps(seed) }
+    for refit in [unmatched(samples), Refit(samples, 1.0)] {
+      warnings += check_warnings(refit)
+      for at in named_steps(refit) {
+        mended = Refit(pinned(refit.fit.samples, [u8(at), u8(at + 1)]), 1.0)
+        expect bows(samples, mended.fit.pieces)[at] < 1e-9 and not named_steps(mended).has(at)
+      }
+    }
+  }
+
+  expect warnings >= 20
+}
