@@ -33,9 +33,17 @@ A piece's `points` are its start, two control points and end. The pressure chang
 each stop to the next, and `at` is a piece's index plus a parameter on it. Stops that share a place
 are a jump, as where the pen pressed without moving.
 
-The tolerance and the errors are about the samples. Between two that are far apart, the curve may
-bow by up to half their distance, plus the tolerance. Rarely, only an old fit that swings wider has
-few enough pieces, and then the report ends with a warning.
+A step joins two consecutive samples at different positions. It's a **ruled line** if it's at least
+20 tolerances long, and at least 10 times as long as each step next to it. So several clicked lines
+in a row aren't recognized, and need pins.
+
+The errors are about the samples. On a step that isn't ruled, the curve may bow by up to half the
+step's length, plus the tolerance. Rarely, only an old fit that swings wider has few enough pieces.
+The report ends with a line for each step where the curve may do that, or may leave a ruled line:
+
+    warning: the curve may stray between samples 3 and 4; pin both to keep it straight
+
+Samples count from 1, repeats included, and the exit code is still 0.
 
 It exits with 2 for a bad option or stroke, with 3 if the curves couldn't be written, and with 101
 if the curve fails one of the checks below. A tolerance that's less than 1e-12 times the largest

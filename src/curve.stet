@@ -35,3 +35,8 @@ pub fn Cubic.part(self, from: F64, to: F64) -> Cubic {
     end,
   }
 }
+
+// Returns the stretch from where a piece passes the sample `at` to where it passes the next.
+pub fn Piece.stretch(self, at: Int) -> Cubic {
+  @curve.part(@places[at - @first], @places[at + 1 - @first])
+}

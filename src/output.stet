@@ -5,6 +5,7 @@ import ./fit { Fit }
 import ./measure
 import ./pressure { Reading }
 import ./refit { Refit }
+import ./ruled
 import ./smooth { is_smooth_join }
 import ./stroke { Point, Samples, Tolerance }
 import ./swing
@@ -62,14 +63,25 @@ pub fn report(refit: Refit, track: [Reading]) -> Text {
     new fit: {summary(samples, tolerance, pieces)}
     corners: {refit.detected.size} detected, {refit.fit.corners.size} kept
     pressure: {counted(track.size, "stop")}
-    handles saved: {handles(refit.old_pieces) - handles(pieces)}{warning(refit.fit)}
+    handles saved: {handles(refit.old_pieces) - handles(pieces)}{warnings(refit.fit)}
     """
 }
 
 // The errors are measured at the samples, so they don't show what the curve does between them.
-fn warning(fit: Fit) -> Str {
-  if not fit.pieces.any(piece => swing.strays(fit.samples, fit.tolerance, piece)) { return "" }
-  "\nwarning: the curve may swing wide between samples, since only the old fit had so few pieces"
+fn warnings(fit: Fit) -> Text {
+  lines = ruled.lines(fit.samples, fit.tolerance)
+  var text = ""
+  for piece in fit.pieces {
+    for at in piece.first..piece.last {
+      if swing.is_wide(fit.samples, fit.tolerance, piece, at)
+          or (lines.has(at) and ruled.is_bent(fit.samples, fit.tolerance, piece, at)) {
+        text.add("\nwarning: the curve may stray between samples {at + 1} and {at + 2}; ")
+        text.add("pin both to keep it straight")
+      }
+    }
+  }
+
+  text
 }
 
 fn summary(samples: Samples, tolerance: Tolerance, pieces: [Piece]) -> Text {

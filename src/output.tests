@@ -134,7 +134,7 @@ test "the report warns of a finished curve that swings wide" {
   refit = Refit(samples, 1.0)
   expect refit.fit.pieces == refit.old_pieces
   expect report(refit, []).lines().last()
-    == "warning: the curve may swing wide between samples, since only the old fit had so few pieces"
+    == "warning: the curve may stray between samples 8 and 9; pin both to keep it straight"
 }
 
 // A stroke in meters, say. Its errors are about 0.00001 and 0.000003.

@@ -2,26 +2,25 @@
 import ./curve { Piece }
 import ./stroke { Point, Sample }
 
-// Whether a piece may get farther from the line between two neighboring samples than half that
-// line's length plus the tolerance. Each stretch lies within its handles' hull, so they're what's
-// tested. The piece has to have a place for each of its samples.
+// Whether a piece may swing wide anywhere. It has to have a place for each of its samples.
 pub fn strays(samples: [Sample], tolerance: F64, piece: Piece) -> Bool {
   // With nothing between its ends to fit, a curve's handles are only a third of its length.
   if piece.places.size <= 2 { return false }
 
-  for offset in 1..piece.places.size {
-    (from, to) = (samples[piece.first + offset - 1].point, samples[piece.first + offset].point)
-    stretch = piece.curve.part(piece.places[offset - 1], piece.places[offset])
-    leeway = tolerance + (to - from).length() / 2.0
-    for handle in [stretch.start_handle, stretch.end_handle] {
-      if distance_to_segment(handle, from, to) > leeway { return true }
-    }
-  }
-
-  false
+  any at in piece.first..piece.last { is_wide(samples, tolerance, piece, at) }
 }
 
-fn distance_to_segment(point: Point, from: Point, to: Point) -> F64 {
+// Whether a piece may get farther from the line between sample `at` and the next than half that
+// line's length plus the tolerance. A stretch lies within its handles' hull, so they're what's
+// tested.
+pub fn is_wide(samples: [Sample], tolerance: F64, piece: Piece, at: Int) -> Bool {
+  (from, to, stretch) = (samples[at].point, samples[at + 1].point, piece.stretch(at))
+  leeway = tolerance + (to - from).length() / 2.0
+  distance_to_segment(stretch.start_handle, from, to) > leeway
+    or distance_to_segment(stretch.end_handle, from, to) > leeway
+}
+
+pub fn distance_to_segment(point: Point, from: Point, to: Point) -> F64 {
   (offset, way) = (point - from, to - from)
   along = offset.dot(way)
   if along <= 0.0 { return offset.length() }
