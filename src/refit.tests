@@ -357,3 +357,20 @@ test "each step that strays is named once, in order, and pinning it makes it str
 
   expect warnings >= 20
 }
+
+test "a line that's ruled between two freehand runs stays straight" {
+  samples = through([
+    (0.0, 0.0),
+    (5.0, 2.0),
+    (11.0, 2.0),
+    (311.0, 2.0),
+    (312.0, -1.0),
+    (312.0, -4.0),
+    (310.0, -10.0),
+    (308.0, -12.0),
+  ])
+
+  refit = Refit(samples, 1.0)
+  expect bows(samples, refit.fit.pieces)[2] <= 1.0
+  expect refit.fit.pieces.size <= 3 and not has_warning(refit)
+}
