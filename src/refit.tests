@@ -374,3 +374,41 @@ test "a line that's ruled between two freehand runs stays straight" {
   expect bows(samples, refit.fit.pieces)[2] <= 1.0
   expect refit.fit.pieces.size <= 3 and not has_warning(refit)
 }
+
+fn ruled_steps(samples: Samples) -> List<Int> {
+  List.filled_by(samples.size - 1, at => Int(at)).filter(at => is_ruled(samples, 1.0, at))
+}
+
+fn keeps_lines(samples: Samples, pieces: [Piece]) -> Bool {
+  walked = bows(samples, pieces)
+  ruled_steps(samples).all(at => walked[at] <= 1.0 + 1e-9)
+}
+
+// Pins at the lines' ends show that there's room, and so does an old fit that doesn't stray.
+test "every ruled line is straight wherever the limit on pieces is known to allow it" {
+  set_time_limit(120s)
+  var with_room = 0
+  for seed in 0..300 {
+    samples = with_jumps(seed)
+    refit = Refit(samples, 1.0)
+    expect refit.is_old_valid() and refit.fit.pieces.size <= refit.old_pieces.size
+
+    ends = ruled_steps(samples).flat_map(at => [u8(at), u8(at + 1)])
+    swings_wide = refit.old_pieces.any(piece => swing.strays(samples, 1.0, piece))
+    if Refit(pinned(samples, ends), 1.0).fit.pieces.size <= refit.old_pieces.size
+        or (keeps_lines(samples, refit.old_pieces) and not swings_wide) {
+      with_room += 1
+      expect keeps_lines(samples, refit.fit.pieces)
+    }
+  }
+
+  expect with_room >= 100
+}
+
+test "with no valid old fit, every ruled line is straight" {
+  samples = with_jumps(each(0..100))
+  Fitter.fit_stroke.answer_next([])
+  refit = Refit(samples, 1.0)
+  expect not refit.is_old_valid()
+  expect keeps_lines(samples, refit.fit.pieces) and not has_warning(refit)
+}
