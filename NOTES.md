@@ -1,7 +1,10 @@
 # Notes
 
 ## Open questions about the spec
-None.
+- **Should some ruled lines be straightened when not all of them can be?** Here none is, since the
+  curve is then the one that takes no notice of them. Each that's bent gets a warning.
+- **What if only the old fit keeps the ruled lines straight, and it swings wide elsewhere?** Here it
+  isn't chosen for that, since it may be far off the canvas. The line stays bent, with a warning.
 
 ## Rules that must always hold
 1. Every point that I drew is within the tolerance of the finished curve.
@@ -12,6 +15,7 @@ None.
    kink in a valid old fit that the search couldn't match.
 6. The pressure along the curve is within its own tolerance of how hard I pressed.
 7. The errors that are reported are measured from the curves, and not taken from the fitter.
+8. A line that I ruled stays within the tolerance of straight, or the report names it.
 
 ## Other rules
 - legacy/ stands in for the old module, and the handles saved are counted against it. It knows
@@ -30,7 +34,13 @@ None.
   An old fit's kinks count as neither detected nor kept.
 - A curve swings wide if it may leave the line between two neighboring samples by more than half
   that line's length plus the tolerance.
-- A corner is a turn of at least 45 degrees between arms six tolerances long, where the stroke
+- A step at an end of the stroke needs no neighbor there to be a ruled line, and steps are neighbors
+  even across a pin.
+- A curve that keeps to its ruled lines anyway gets no corners for them. An end of one is counted
+  only if the curve turns there and it isn't pinned, and then only once.
+- Detected corners are given up to make room for straight ruled lines. If that isn't enough, the old
+  fit is the result if it strays nowhere. The slower search isn't tried for them.
+- Any other corner is a turn of at least 45 degrees between arms six tolerances long, where the stroke
   bends the same way by at most a third as much at the arms' ends. So a wider tolerance makes more
   tight bends into corners, and there's none within an arm's length of an end or a pin.
 - A corner goes on the sample that sticks out farthest, unless that one doesn't keep the rule above.

@@ -35,7 +35,10 @@ are a jump, as where the pen pressed without moving.
 
 A step joins two consecutive samples at different positions. It's a **ruled line** if it's at least
 20 tolerances long, and at least 10 times as long as each step next to it. So several clicked lines
-in a row aren't recognized, and need pins.
+in a row aren't recognized, and need pins. The curve stays within the tolerance of a ruled line, and
+either end may become a corner, however little it turns, which counts as detected and kept. But the
+limit of a valid old fit's pieces wins. If no such curve is found within it, the stroke is fitted as
+if none of its lines were ruled.
 
 The errors are about the samples. On a step that isn't ruled, the curve may bow by up to half the
 step's length, plus the tolerance. Rarely, only an old fit that swings wider has few enough pieces.
@@ -54,7 +57,8 @@ legacy/ has the old module, which runs in a sandbox. src/corners.stet finds the 
 corners and pins, src/search.stet offers many joins and directions, asks the old fitter which pairs
 one curve can connect, and takes the shortest route through them (src/route.stet). That's the fewest
 pieces among the joins offered, and not always the fewest possible. It takes no piece that swings
-wide between samples (src/swing.stet).
+wide between samples (src/swing.stet). If the result bends a ruled line (src/ruled.stet), it searches
+again, taking no piece that does, and letting the route turn at the lines' ends.
 
 On synthetic handwriting it saves 40% to 75% of the handles, though a simple, clean stroke may have
 none to save. It takes about 0.15 s for 1,000 samples, or 1 s if the pen only trembles in place. The
@@ -76,7 +80,7 @@ These are proved outright, for any run that finishes:
 - The curve is checked against the samples that were read, at the tolerance that was read from the
   options. The old module is asked for that same tolerance.
 - If the old fit passes the first three checks, the result has no more pieces than it.
-- Only corners that were detected are kept.
+- Each corner that's kept is among those counted as detected.
 - The pressure stops are in order. Where the curve passes each sample, the track has that sample's
   pressure, to within the pressure tolerance that was read from the options. Every stop is one
   sample's own pressure, where the curve passes that sample.
@@ -89,10 +93,14 @@ These are proved outright, for any run that finishes:
 - That the search always finds a curve that passes the check, that the check accepts the old
   module's fits, and that the old fit is the one that the module gave.
 - Where the stroke passes a pinned position twice, that there's a join on the pass that was pinned.
-- Which corners are detected, which are given up, and that no other join but a pin is marked as one.
+- Which corners are detected, at a turn or at a ruled line's end, and which are given up. That no
+  other join is marked as one, but for a pin or an old fit's kink.
+- Which steps are ruled lines, and that each is straight or is named in a warning. That pinning the
+  two samples makes it straight.
 - That the search's curves don't swing wide between samples, and nor does a flick's finished curve.
 - That the route is the shortest on offer, and that a stroke's units make no difference.
-- Everything in the report, including its warning. Its errors are compared with a walk along the
+- Everything in the report, including its warnings. Its errors are compared with a walk along the
   curves.
+- That a tolerance is refused just if it's too fine.
 - Reading the options and the CSV, and writing the JSON. test/long_stroke.py checks the written
   curves and the report of them for 30,000 samples, with none of the program's code.

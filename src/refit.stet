@@ -3,7 +3,9 @@ import ./corners
 import ./curve { Piece }
 import ./fit { Fit, is_valid }
 import ./fitter { Fitter }
+import ./ruled
 import ./search { Effort }
+import ./smooth { is_smooth_join }
 import ./stroke { Samples, Tolerance }
 import ./swing
 import ./trail { Trail }
@@ -25,7 +27,8 @@ pub type Refit {
   claim if @fit.may_kink { @fit.pieces == @old_pieces }
 
 // Pieces, and how many of the detected corners they were cut at, starting with the sharpest.
-data Proposal { pieces: List<Piece>, kept: Size }
+// `line_corners` has the samples where they turn at an end of a ruled line.
+data Proposal { pieces: List<Piece>, kept: Size, line_corners: List<Size> = [] }
 
 pub fn Refit.new(samples: Samples, tolerance: Tolerance) -> Refit {
   claim identical(result.fit.samples, samples) and identical(result.fit.tolerance, tolerance)
@@ -39,11 +42,22 @@ pub fn Refit.new(samples: Samples, tolerance: Tolerance) -> Refit {
   corner_spots = corners.detect(trail, tolerance)
 
   // The search tries only some headings, so now and then the old rule is luckier.
-  proposal = search_within(budget, trail, tolerance, corner_spots)
+  var proposal = search_within(budget, trail, tolerance, corner_spots)
     else Proposal { pieces: last_resort(samples, trail, tolerance, old_pieces), kept: 0 }
 
-  detected = corner_spots.map(spot => trail.first_sample(spot))
-  kept = Set.of(detected[..proposal.kept])
+  // If that bends a ruled line, it's the result only if no straight one is found within the budget.
+  // A tolerance that's too fine, which the command refuses, would take rounding for a bend.
+  if bends_a_line(samples, tolerance, proposal.pieces)
+      and not stroke.is_too_fine(samples, tolerance) {
+    lines = ruled.lines(trail.spots, tolerance)
+    proposal = search_within(budget, trail, tolerance, corner_spots, lines)
+      else unless_stray(samples, tolerance, old_pieces)
+      else proposal
+  }
+
+  turns = corner_spots.map(spot => trail.first_sample(spot))
+  kept = Set.of(turns[..proposal.kept] + proposal.line_corners)
+  detected = Set.of(turns).union(kept).keys()
   may_kink = proposal.pieces == old_pieces
   fit = Fit.checked(samples, tolerance, proposal.pieces, kept, may_kink) else panic(
     "each piece has been checked, and the fitter keeps to the directions that it's given"
@@ -66,17 +80,23 @@ fn old_fit(samples: Samples, trail: Trail, tolerance: Tolerance) -> List<Piece> 
 // Searches with every corner. If that takes more pieces than the budget, it gives up the bluntest
 // corners, twice as many each time, and then halves its way back to where one more is too many.
 // Returns none if giving up all of them isn't enough.
-fn search_within(budget: Int?, trail: Trail, tolerance: Tolerance, detected: [Int]) -> Proposal? {
+fn search_within(
+  budget: Int?,
+  trail: Trail,
+  tolerance: Tolerance,
+  detected: [Int],
+  lines: Set<Int> = Set(),
+) -> Proposal? {
   claim if result is some(proposal) and budget is some(most) { proposal.pieces.size <= most }
   claim if budget is none { result is not none }
 
   var best: Proposal? = none, kept = detected.size, too_many = detected.size + 1
   loop {
-    pieces = searched(trail, tolerance, detected[..kept], :usual)
+    pieces = searched(trail, tolerance, detected[..kept], :usual, lines)
     if budget is some(most) and pieces.size > most {
       too_many = kept
     } else {
-      best = Proposal { pieces, kept }
+      best = Proposal { pieces, kept, line_corners: line_corners(trail, lines, pieces) }
     }
 
     if best is some(found) {
@@ -100,11 +120,38 @@ fn last_resort(
   claim result.size <= old_pieces.size
 
   if old_pieces.any(piece => swing.strays(samples, tolerance, piece)) {
-    pieces = searched(trail, tolerance, [], :thorough)
+    pieces = searched(trail, tolerance, [], :thorough, Set())
     if pieces.size <= old_pieces.size { return pieces }
   }
 
   old_pieces
+}
+
+// Returns the old fit, unless it bends a ruled line or swings wide.
+fn unless_stray(samples: Samples, tolerance: Tolerance, old_pieces: [Piece]) -> Proposal? {
+  if bends_a_line(samples, tolerance, old_pieces) { return none }
+  if old_pieces.any(piece => swing.strays(samples, tolerance, piece)) { return none }
+  Proposal { pieces: old_pieces, kept: 0 }
+}
+
+fn bends_a_line(samples: Samples, tolerance: Tolerance, pieces: [Piece]) -> Bool {
+  lines = ruled.lines(samples, tolerance)
+  pieces.any(piece => ruled.bends_any(samples, tolerance, piece, lines))
+}
+
+// Returns the samples where the pieces turn at an end of a ruled line, other than the pinned ones.
+fn line_corners(trail: Trail, lines: Set<Int>, pieces: [Piece]) -> List<Size> {
+  spots = lines.keys().flat_map(start => [start, start + 1])
+  ends = Set.of(spots.filter(at => not trail.spots[at].is_pinned).map(at => trail.first_sample(at)))
+
+  var found = List<Size>()
+  for k in 1..pieces.size {
+    if ends.has(pieces[k].first) and not is_smooth_join(pieces[k - 1].curve, pieces[k].curve) {
+      found.push(pieces[k].first)
+    }
+  }
+
+  found
 }
 
 fn searched(
@@ -112,8 +159,9 @@ fn searched(
   tolerance: Tolerance,
   corner_spots: [Int],
   effort: Effort,
+  lines: Set<Int>,
 ) -> List<Piece> {
   trail.spans(Set.of(corner_spots))
-    .flat_map(span => search.fewest_pieces(trail, span, tolerance, effort))
+    .flat_map(span => search.fewest_pieces(trail, span, tolerance, effort, lines))
     .map(piece => trail.over_samples(piece))
 }

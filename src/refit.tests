@@ -412,3 +412,44 @@ test "with no valid old fit, every ruled line is straight" {
   expect not refit.is_old_valid()
   expect keeps_lines(samples, refit.fit.pieces) and not has_warning(refit)
 }
+
+test "a corner at a ruled line's end is counted once as detected and kept, and no other is new" {
+  var new_corners = 0
+  for seed in 0..150 {
+    samples = with_jumps(seed)
+    (refit, trail) = (Refit(samples, 1.0), Trail(samples))
+    turns = corners.detect(trail, 1.0).map(spot => trail.first_sample(spot))
+    ends = ruled_steps(samples).flat_map(at => [samples[at].point, samples[at + 1].point])
+    expect refit.detected[..turns.size] == turns
+    for corner in refit.detected[turns.size..] {
+      expect ends.has(samples[corner].point) and not turns.has(corner)
+      expect refit.fit.corners.has(corner)
+      new_corners += 1
+    }
+
+    var marked = List<Size>()
+    for k, piece in refit.fit.pieces {
+      if refit.fit.ends_in_corner(k) { marked.push(piece.last) }
+    }
+
+    expect marked == (pinned_joins(samples) + refit.fit.corners.keys()).sorted()
+  }
+
+  expect new_corners >= 50
+}
+
+test "where the lines can't all be straight, the curve is the one that takes no notice of them" {
+  var bent = 0
+  for seed in 0..150 {
+    samples = with_jumps(seed)
+    (refit, trail) = (Refit(samples, 1.0), Trail(samples))
+    if keeps_lines(samples, refit.fit.pieces) { continue }
+
+    bent += 1
+    usual = search_within(refit.old_pieces.size, trail, 1.0, corners.detect(trail, 1.0))
+    expect refit.fit.pieces
+      == (usual?.pieces else last_resort(samples, trail, 1.0, refit.old_pieces))
+  }
+
+  expect bent > 0
+}

@@ -9,8 +9,9 @@ pub data Join { at: Size, heading: Point }
 // A piece between two joins. `misfit` is the sum of its samples' squared errors.
 pub data Leg { from: Join, to: Join, piece: Piece, misfit: F64 }
 
-// A join on offer. A piece that ends there can't start before the sample `earliest`.
-pub data Offer { join: Join, earliest: Size }
+// A join on offer. A piece that ends there can't start before the sample `earliest`. Where a
+// route may turn, it can arrive by one of a sample's offers and leave by another.
+pub data Offer { join: Join, earliest: Size, may_turn: Bool = false }
 
 // The best way that's been found to an offer: its cost, and how it got there unless it's a start.
 data Arrival { pieces: Int, misfit: F64, via: (Int, Leg)? }
@@ -24,7 +25,7 @@ pub fn shortest(offers: [Offer], connect: fn(Join, Join) -> Leg?) -> List<Leg>? 
   last = try offers.last()
 
   var arrivals = List<Arrival?>()
-  for offer in offers {
+  for index, offer in offers {
     arrival: Arrival? = if offer.join.at == first.join.at {
       Arrival { pieces: 0, misfit: 0.0, via: none }
     } else {
@@ -32,6 +33,9 @@ pub fn shortest(offers: [Offer], connect: fn(Join, Join) -> Leg?) -> List<Leg>? 
     }
 
     arrivals.push(arrival)
+    if offer.may_turn and offers.get(index + 1) is some(next) and next.join.at > offer.join.at {
+      share_best_arrival(offers, edit arrivals, offer.join.at)
+    }
   }
 
   finishes = reached(offers, arrivals, last.join.at, last.join.at + 1)
@@ -62,6 +66,14 @@ fn best_arrival(
   }
 
   best
+}
+
+// Lets every offer at a sample go on from the cheapest way to any of them.
+fn share_best_arrival(offers: [Offer], edit arrivals: List<Arrival?>, at: Size) {
+  (best, _) = reached(offers, arrivals, at, at + 1).first() else return
+  for index in offers.partition_point(offer => offer.join.at < at)..arrivals.size {
+    arrivals[index] = arrivals[best]
+  }
 }
 
 // Lists the offers at the samples `from..to` that have been reached, with their costs, cheapest

@@ -26,6 +26,12 @@ pub fn lines(samples: [Sample], tolerance: F64) -> Set<Int> {
   starts
 }
 
+// Whether a piece may leave any of these ruled lines.
+pub fn bends_any(samples: [Sample], tolerance: F64, piece: Piece, starts: Set<Int>) -> Bool {
+  if starts.is_empty() { return false }
+  any at in piece.first..piece.last { starts.has(at) and is_bent(samples, tolerance, piece, at) }
+}
+
 // Whether a piece may get farther than the tolerance from the step that starts at sample `at`.
 pub fn is_bent(samples: [Sample], tolerance: F64, piece: Piece, at: Int) -> Bool {
   not stays_within(piece.stretch(at), samples[at].point, samples[at + 1].point, tolerance)

@@ -10,6 +10,7 @@ import ./curve { Piece }
 import ./fit
 import ./fitter { Fitter }
 import ./route { Join, Leg, Offer }
+import ./ruled
 import ./stroke { Tolerance }
 import ./swing
 import ./trail { Span, Trail }
@@ -26,34 +27,74 @@ pub table Effort | fan: Size {
   thorough       | 32
 }
 
-data Search { trail: read Trail, span: Span, tolerance: Tolerance, effort: Effort }
+data Search {
+  trail: read Trail,
+  span: Span,
+  tolerance: Tolerance,
+  effort: Effort,
+  lines: read Set<Int>,
+}
 
-// The pieces count the trail's spots.
+// The pieces count the trail's spots. They keep to the ruled lines that start at the spots in
+// `lines`, and may meet in a corner at either end of one.
 pub fn fewest_pieces(
   trail: Trail,
   span: Span,
   tolerance: Tolerance,
   effort: Effort = :usual,
+  lines: Set<Int> = Set(),
 ) -> List<Piece> {
-  search = Search { trail, span, tolerance, effort }
-  var legs = search.halves(search.estimated_join(span.first), search.estimated_join(span.last))
+  search = Search { trail, span, tolerance, effort, lines }
+  search.best_fit().map(leg => leg.piece)
+}
+
+fn Search.best_fit(self) -> List<Leg> {
+  var legs = @first_fit()
   while legs.size > 1 {
     count = legs.size
-    legs = route.shortest(search.offers(legs), (from, to) => search.connect(from, to))
+    legs = route.shortest(@offers(legs), (from, to) => @connect(from, to))
       else panic("the last round's route is still on offer")
 
     // In a very long span, rounds could go on saving one piece each, at the cost of the whole span.
     if 100 * (count - legs.size) < count { break }
   }
 
-  legs.map(leg => leg.piece)
+  legs
+}
+
+// Each ruled line starts as a piece of its own, and the runs between them are fitted separately.
+fn Search.first_fit(self) -> List<Leg> {
+  cuts = @line_ends_between(@span.first, @span.last)
+  if cuts.is_empty() {
+    return @halves(@estimated_join(@span.first), @estimated_join(@span.last))
+  }
+
+  var legs = List<Leg>(), first = @span.first
+  for last in cuts + [@span.last] {
+    run = Search { ..self, span: Span { first, last } }
+    legs += run.best_fit()
+    first = last
+  }
+
+  legs
+}
+
+fn Search.is_line_end(self, at: Int) -> Bool { @lines.has(at) or @lines.has(at - 1) }
+
+fn Search.line_ends_between(self, first: Size, last: Size) -> List<Size> {
+  var ends = List<Size>()
+  for at in first + 1..last {
+    if @is_line_end(at) { ends.push(at) }
+  }
+
+  ends
 }
 
 fn Search.estimated_join(self, at: Size) -> Join {
   Join { at, heading: @trail.heading(@span, at, heading_reach * @tolerance) }
 }
 
-// Makes the first fit, by halving each run until it fits.
+// Halves each run until it fits.
 fn Search.halves(self, from: Join, to: Join) -> List<Leg> {
   if @connect(from, to) is some(leg) { return [leg] }
   if to.at - from.at < 2 { panic("the fitter can always join two neighbors") }
@@ -66,8 +107,16 @@ fn Search.offers(self, legs: [Leg]) -> List<Offer> {
   var offers = @variations(legs[0].from, legs[0]).map(join => Offer { join, earliest: @span.first })
   for index, leg in legs {
     earliest = legs[max(index + 1 - pieces_per_merge, 0)].from.at
-    for join in @joins_inside(leg.piece) + @variations(leg.to, leg) {
-      offers.push(Offer { join, earliest })
+    var joins = @joins_inside(leg.piece) + @variations(leg.to, leg)
+
+    // A ruled line's ends are always on offer, and the next leg may leave one in its own direction.
+    for at in @line_ends_between(leg.from.at, leg.to.at) { joins += @corner_joins(at) }
+    if @is_line_end(leg.to.at) and legs.get(index + 1) is some(next) {
+      joins += @variations(next.from, next) + @corner_joins(leg.to.at)
+    }
+
+    for join in joins.sorted_by(offered => offered.at) {
+      offers.push(Offer { join, earliest, may_turn: @is_line_end(join.at) })
     }
   }
 
@@ -104,6 +153,12 @@ fn Search.variations(self, join: Join, leg: Leg) -> List<Join> {
   joins + @fan(join)
 }
 
+// Offers a spot with the direction that the trail arrives in, and with the one that it leaves in.
+fn Search.corner_joins(self, at: Size) -> List<Join> {
+  sides = [Span { first: @span.first, last: at }, Span { first: at, last: @span.last }]
+  sides.map(side => Join { at, heading: @trail.heading(side, at, heading_reach * @tolerance) })
+}
+
 fn Search.fan(self, join: Join) -> List<Join> {
   count = @effort.fan
   List.filled_by(count, i => turned(join, tau * F64(i + 1) / F64(count + 1)))
@@ -122,6 +177,7 @@ fn Search.connect(self, from: Join, to: Join) -> Leg? {
 
   // A search for few pieces would favor those that swing wide.
   if swing.strays(@trail.spots, @tolerance, piece) { return none }
+  if ruled.bends_any(@trail.spots, @tolerance, piece, @lines) { return none }
 
   var misfit = 0.0
   for offset, t in piece.places {
