@@ -28,7 +28,7 @@ pub type Refit {
 
 // Pieces, and how many of the detected corners they were cut at, starting with the sharpest.
 // `line_corners` has the samples where they turn at an end of a ruled line.
-data Proposal { pieces: List<Piece>, kept: Size, line_corners: List<Size> = [] }
+data Proposal { pieces: List<Piece>, kept: Size, line_corners: Set<Size> = Set() }
 
 pub fn Refit.new(samples: Samples, tolerance: Tolerance) -> Refit {
   claim identical(result.fit.samples, samples) and identical(result.fit.tolerance, tolerance)
@@ -56,8 +56,7 @@ pub fn Refit.new(samples: Samples, tolerance: Tolerance) -> Refit {
   }
 
   turns = corner_spots.map(spot => trail.first_sample(spot))
-  kept = Set.of(turns[..proposal.kept] + proposal.line_corners)
-  detected = Set.of(turns).union(kept).keys()
+  (detected, kept) = proposal.corners(turns)
   may_kink = proposal.pieces == old_pieces
   fit = Fit.checked(samples, tolerance, proposal.pieces, kept, may_kink) else panic(
     "each piece has been checked, and the fitter keeps to the directions that it's given"
@@ -67,6 +66,14 @@ pub fn Refit.new(samples: Samples, tolerance: Tolerance) -> Refit {
 }
 
 pub fn Refit.is_old_valid(self) -> Bool { is_valid(@fit.samples, @fit.tolerance, @old_pieces) }
+
+// Returns the samples of the corners that count as detected, and of those that are kept.
+fn Proposal.corners(self, turns: [Size]) -> (List<Size>, Set<Size>) {
+  claim every corner in result.1 { result.0.has(corner) }
+
+  detected = Set.of(turns).union(@line_corners)
+  (detected.keys(), Set.of(turns[..@kept]).union(@line_corners))
+}
 
 // The old module knows nothing of pins, so it's given each stretch between them in turn.
 fn old_fit(samples: Samples, trail: Trail, tolerance: Tolerance) -> List<Piece> {
@@ -140,14 +147,14 @@ fn bends_a_line(samples: Samples, tolerance: Tolerance, pieces: [Piece]) -> Bool
 }
 
 // Returns the samples where the pieces turn at an end of a ruled line, other than the pinned ones.
-fn line_corners(trail: Trail, lines: Set<Int>, pieces: [Piece]) -> List<Size> {
+fn line_corners(trail: Trail, lines: Set<Int>, pieces: [Piece]) -> Set<Size> {
   spots = lines.keys().flat_map(start => [start, start + 1])
   ends = Set.of(spots.filter(at => not trail.spots[at].is_pinned).map(at => trail.first_sample(at)))
 
-  var found = List<Size>()
+  var found = Set<Size>()
   for k in 1..pieces.size {
     if ends.has(pieces[k].first) and not is_smooth_join(pieces[k - 1].curve, pieces[k].curve) {
-      found.push(pieces[k].first)
+      found.add(pieces[k].first)
     }
   }
 
