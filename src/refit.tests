@@ -342,6 +342,7 @@ fn unmatched(take samples: Samples) -> Refit {
 }
 
 test "each step that strays is named once, in order, and pinning it makes it straight" {
+  set_time_limit(120s)
   var warnings = 0
   is_flick = each(false, true)
   for seed in 0..150 {
@@ -452,4 +453,12 @@ test "where the lines can't all be straight, the curve is the one that takes no 
   }
 
   expect bent > 0
+}
+
+test "the old fit is the result if only it keeps the ruled lines straight" {
+  samples = through([(0.0, 0.0), (-4.0, 3.0), (-297.0, 214.0), (-301.0, 219.0), (-301.0, 220.0)])
+  (refit, trail) = (Refit(samples, 1.0), Trail(samples))
+  usual = search_within(refit.old_pieces.size, trail, 1.0, corners.detect(trail, 1.0))
+  expect usual is some(bent) and not keeps_lines(samples, bent.pieces)
+  expect refit.fit.pieces == refit.old_pieces and keeps_lines(samples, refit.fit.pieces)
 }

@@ -25,6 +25,18 @@ test "a short first piece is chosen when that saves one later" {
   expect legs.map(each_leg => each_leg.to.at) == [1, 5]
 }
 
+test "a route leaves a sample by another offer only where it may turn" {
+  may_turn = each(false, true)
+  (arriving, leaving) = each((1, 2), (2, 1))
+  offers = List.filled_by(4, i => Offer { ..offer(i, (i + 1) / 2, 0), may_turn })
+  pairs = [(0, arriving), (leaving, 3)]
+  found = shortest(offers, (a, b) => {
+    if pairs.has((number_of(a), number_of(b))) { leg(a, b, 0) } else { none }
+  })
+
+  expect (found is not none) == may_turn
+}
+
 // Tries every way onward from an offer. A negative misfit means that a pair doesn't connect.
 fn every_cost(offers: [Offer], misfits: [List<Int>], from: Int) -> List<(Int, Int)> {
   at = offers[from].join.at
