@@ -5,6 +5,8 @@
   curve is then the one that takes no notice of them. Each that's bent gets a warning.
 - **What if only the old fit keeps the ruled lines straight, and it swings wide elsewhere?** Here it
   isn't chosen for that, since it may be far off the canvas. The line stays bent, with a warning.
+- **Is 1e-12 a wide enough limit for the tolerance?** Right at it, rounding is still a ten-thousandth
+  of the tolerance, so a reported error can be over by that much.
 
 ## Rules that must always hold
 1. Every point that I drew is within the tolerance of the finished curve.

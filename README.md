@@ -29,9 +29,10 @@ The report goes to standard error, and the curves to standard output:
     $ printf 'x,y,pressure\n0,0,0.2\n3,0,0.5\n6,0,0.2\n' | tmp/main 2> /dev/null
     {"pieces":[{"points":[[0,0],[2,0],[4,0],[6,0]],"ends_in_corner":false}],"pressure":[{"at":0,"pressure":0.2},{"at":0.5,"pressure":0.5},{"at":1,"pressure":0.2}]}
 
-A piece's `points` are its start, two control points and end. The pressure changes linearly from
-each stop to the next, and `at` is a piece's index plus a parameter on it. Stops that share a place
-are a jump, as where the pen pressed without moving.
+A piece's `points` are its start, two control points and end. Every join that isn't smooth is marked
+`ends_in_corner`. The pressure changes linearly from each stop to the next, and `at` is a piece's
+index plus a parameter on it. Stops that share a place are a jump, as where the pen pressed without
+moving.
 
 A step joins two consecutive samples at different positions. It's a **ruled line** if it's at least
 20 tolerances long, and at least 10 times as long as each step next to it. So several clicked lines
@@ -62,7 +63,8 @@ again, taking no piece that does, and letting the route turn at the lines' ends.
 
 On synthetic handwriting it saves 40% to 75% of the handles, though a simple, clean stroke may have
 none to save. It takes about 0.15 s for 1,000 samples, or 1 s if the pen only trembles in place. The
-slowest case found takes 9 s for 1,000, where it needs a second search to match the old fit.
+slowest case found takes 9 s for 1,000, where it needs a thorough search to match the old fit.
+Straightening ruled lines takes two to four times as long as a stroke without them.
 
 ## What's proved
 Nothing is proved about the C or the search. **These rules are checked on every run,** and it's

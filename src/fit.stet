@@ -37,7 +37,7 @@ pub type Fit {
   // Neighboring pieces share an endpoint.
   claim every k in 1..@pieces.size { @pieces[k - 1].curve.end == @pieces[k].curve.start }
 
-  // They meet smoothly, except at a corner or a pin.
+  // They meet smoothly, except at a corner or a pin, or if the whole fit is excused.
   claim every k in 1..@pieces.size {
     @may_kink
       or is_smooth_join(@pieces[k - 1].curve, @pieces[k].curve)

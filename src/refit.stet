@@ -134,7 +134,7 @@ fn last_resort(
   old_pieces
 }
 
-// Returns the old fit, unless it bends a ruled line or swings wide.
+// Settles for a valid old fit, unless it bends a ruled line or swings wide.
 fn unless_stray(samples: Samples, tolerance: Tolerance, old_pieces: [Piece]) -> Proposal? {
   if bends_a_line(samples, tolerance, old_pieces) { return none }
   if old_pieces.any(piece => swing.strays(samples, tolerance, piece)) { return none }
