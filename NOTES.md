@@ -1,12 +1,9 @@
 # Notes
 
 ## Open questions about the spec
-- **Should some ruled lines be straightened when not all of them can be?** Here none is, since the
-  curve is then the one that takes no notice of them. Each that's bent gets a warning.
-- **What if only the old fit keeps the ruled lines straight, and it swings wide elsewhere?** Here it
-  isn't chosen for that, since it may be far off the canvas. The line stays bent, with a warning.
-- **Is 1e-12 a wide enough limit for the tolerance?** Right at it, rounding is still a ten-thousandth
-  of the tolerance, so a reported error can be over by that much.
+- **Which spaces are trimmed from a stroke's name?** Here it's all of Unicode's, so that a no-break
+  space can't split a stroke unseen, or be a whole name. A tab or a line break is trimmed at an end
+  of a name, and refused inside one.
 
 ## Rules that must always hold
 1. Every point that I drew is within the tolerance of the finished curve.
@@ -18,6 +15,9 @@
 6. The pressure along the curve is within its own tolerance of how hard I pressed.
 7. The errors that are reported are measured from the curves, and not taken from the fitter.
 8. A line that I ruled stays within the tolerance of straight, or the report names it.
+9. Each stroke in my drawing gets exactly the curves and pressure that it would get alone.
+10. The SVG is well formed, and has exactly the names, curves, corners and pressure that the JSON has.
+11. No ink or handle is cut off at the SVG's edge.
 
 ## Other rules
 - legacy/ stands in for the old module, and the handles saved are counted against it. It knows
@@ -42,6 +42,9 @@
   only if the curve turns there and it isn't pinned, and then only once.
 - Detected corners are given up to make room for straight ruled lines. If that isn't enough, the old
   fit is the result if it strays nowhere. The slower search isn't tried for them.
+- If one of a stroke's ruled lines can't be straightened, none is, and each that's bent gets a warning.
+- An old fit that swings wide isn't chosen for keeping the ruled lines straight, since it may be far
+  off the canvas. The lines stay bent, with warnings.
 - Any other corner is a turn of at least 45 degrees between arms six tolerances long, where the stroke
   bends the same way by at most a third as much at the arms' ends. So a wider tolerance makes more
   tight bends into corners, and there's none within an arm's length of an end or a pin.
@@ -58,3 +61,12 @@
 - With no pressure column, the pressure is 1. A blank pressure and an unknown column are refused.
 - Coordinates are from -1e100 to 1e100, and the tolerance from 1e-100 to 1e100, so that their squares
   fit in a float.
+- The limit for a tolerance that's too fine is 1e-12. Right at it, rounding is still a ten-thousandth
+  of the tolerance, so a reported error can be over by that much.
+- A name can't have U+0000 to U+001F, U+007F to U+009F, U+FFFE or U+FFFF.
+- A message quotes a name as a JSON string. A character that would disturb a terminal, such as a mark
+  that changes the direction of text, is written there as a `\u` escape.
+- A width is too fine by the samples' coordinates, as a tolerance is, and the first such stroke is
+  named. If both are too fine, the tolerance is what's reported. The default width is never refused.
+- If a control point is so far out that rounding would swallow the viewBox's margin, the margin on
+  that axis is doubled until rule 11 holds.
