@@ -1,58 +1,18 @@
 // What the command writes: the curves as JSON, and a report for a person.
-import json { Json }
-import ./curve { Cubic, Piece }
+import json
+import ./curve { Piece }
+import ./drawn
 import ./fit { Fit }
 import ./measure
 import ./pressure { Reading }
 import ./refit { Refit }
 import ./ruled
-import ./smooth { is_smooth_join }
-import ./stroke { Point, Samples, Tolerance }
+import ./stroke { Samples, Tolerance }
 import ./swing
 
-// Numbers are written in full, since rounding could move an end or take a sample out of tolerance.
-pub data Drawing is Json { pieces: List<DrawnPiece>, pressure: List<Reading> }
-
-// `points` are the start, its handle, the end's handle and the end. Unless a piece ends in a
-// corner, the next one leaves in the direction that it arrived.
-pub data DrawnPiece { points: [[F64; 2]; 4], ends_in_corner: Bool }
-
 pub fn curves(refit: Refit, track: [Reading]) -> Text {
-  json.encode(drawing(refit.fit, track)) + "\n"
+  json.encode(drawn.stroke_of(refit.fit, track)) + "\n"
 }
-
-fn drawing(fit: Fit, track: [Reading]) -> Drawing {
-  claim identical(result.pressure, track) and result.pieces.size == fit.pieces.size
-  claim every k, piece in result.pieces { identical(cubic_of(piece), fit.pieces[k].curve) }
-
-  // A paint program may tie the two handles together at any join that isn't marked as a corner.
-  claim every k in 1..result.pieces.size {
-    result.pieces[k - 1].ends_in_corner
-      or is_smooth_join(cubic_of(result.pieces[k - 1]), cubic_of(result.pieces[k]))
-  }
-
-  Drawing { pieces: List.filled_by(fit.pieces.size, index => drawn(fit, index)), pressure: track }
-}
-
-spec fn cubic_of(piece: DrawnPiece) -> Cubic {
-  points = piece.points
-  Cubic {
-    start: Point { x: points[0][0], y: points[0][1] },
-    start_handle: Point { x: points[1][0], y: points[1][1] },
-    end_handle: Point { x: points[2][0], y: points[2][1] },
-    end: Point { x: points[3][0], y: points[3][1] },
-  }
-}
-
-fn drawn(fit: Fit, index: Size) -> DrawnPiece {
-  curve = fit.pieces[index].curve
-  DrawnPiece {
-    points: [pair(curve.start), pair(curve.start_handle), pair(curve.end_handle), pair(curve.end)],
-    ends_in_corner: fit.ends_in_corner(index),
-  }
-}
-
-fn pair(point: Point) -> [F64; 2] { [point.x, point.y] }
 
 pub fn report(refit: Refit, track: [Reading]) -> Text {
   (samples, tolerance, pieces) = (refit.fit.samples, refit.fit.tolerance, refit.fit.pieces)

@@ -2,11 +2,13 @@ import vectors { vec2 }
 import ./drawings {
   Jot, Scribble, letter_z, loops, number_after, polygon, scribbled, through, traced,
 }
+import ./drawn { DrawnStroke }
 import ./fitter { Fitter }
+import ./stroke { Point }
 
 test "the curves read back exactly" (jots: Scribble) {
   refit = Refit(scribbled(jots, 1.0 / 3.0), 0.1)
-  written = json.decode<Drawing>(curves(refit, []))
+  written = json.decode<DrawnStroke>(curves(refit, []))
   expect written.pieces.size == refit.fit.pieces.size
   for k, piece in refit.fit.pieces {
     [start, start_handle, end_handle, end] = written.pieces[k].points
@@ -19,14 +21,15 @@ test "the curves read back exactly" (jots: Scribble) {
 
 test "the pressure reads back exactly" (stops: List<(u16, u8)>) {
   track = stops.map(((at, press)) => Reading { at: F64(at) / 7.0, pressure: F64(press) / 255.0 })
-  expect json.decode<Drawing>(curves(Refit(through([(0.0, 0.0)]), 1.0), track)).pressure == track
+  expect json.decode<DrawnStroke>(curves(Refit(through([(0.0, 0.0)]), 1.0), track)).pressure
+    == track
 }
 
 test "a piece says whether it ends in a corner, pinned or detected" {
   var samples = traced(151, 0.0, 0, t => polygon(letter_z, t))
   samples[25].is_pinned = true
   refit = Refit(samples, 1.0)
-  expect json.decode<Drawing>(curves(refit, [])).pieces.map(piece => piece.ends_in_corner)
+  expect json.decode<DrawnStroke>(curves(refit, [])).pieces.map(piece => piece.ends_in_corner)
     == [true, true, true, false]
   expect report(refit, []).lines().has("corners: 2 detected, 2 kept")
 }
@@ -96,7 +99,7 @@ test "the report's errors are those of the curves that were written, and of the 
   (seed, tolerance) = each((1, 0.25), (2, 1.0), (3, 4.0))
   samples = traced(150, 0.5, seed, loops)
   refit = Refit(samples, tolerance)
-  written = json.decode<Drawing>(curves(refit, [])).pieces
+  written = json.decode<DrawnStroke>(curves(refit, [])).pieces
     .map(piece => piece.points.map(xy => vec2(xy[0], xy[1])))
 
   replaced = fitter.old_pieces(samples, tolerance).map(piece => {

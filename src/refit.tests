@@ -7,6 +7,7 @@ import ./drawings {
   Scribble, Zoom, bows, flick, is_ruled, is_smooth, letter_z, loops, polygon, scribbled,
   stays_close, through, traced, with_jumps,
 }
+import ./drawn { DrawnStroke }
 import ./measure
 import ./output
 import ./stroke { Point }
@@ -177,7 +178,7 @@ test "any valid old fit that's unmatched is written, with just its kinks marked"
     expect refit.fit.pieces == old_answer and refit.fit.corners.is_empty()
     expect refit.detected.size == corners.detect(trail, 1.0).size
 
-    written = json.decode<output.Drawing>(output.curves(refit, [])).pieces
+    written = json.decode<DrawnStroke>(output.curves(refit, [])).pieces
     for k in 1..written.size {
       is_kink = not is_smooth(old_answer[k - 1].curve, old_answer[k].curve)
       expect written[k - 1].ends_in_corner == is_kink

@@ -1,0 +1,50 @@
+// A stroke as it's written out: its curves and its pressure, with nothing of how they were found.
+import json { Json }
+import ./curve { Cubic }
+import ./fit { Fit }
+import ./pressure { Reading }
+import ./smooth { is_smooth_join }
+import ./stroke { Point }
+
+// Numbers are written in full, since rounding could move an end or take a sample out of tolerance.
+pub data DrawnStroke is Json { pieces: List<DrawnPiece>, pressure: List<Reading> }
+
+// `points` are the start, its handle, the end's handle and the end. Unless a piece ends in a
+// corner, the next one leaves in the direction that it arrived.
+pub data DrawnPiece { points: [[F64; 2]; 4], ends_in_corner: Bool }
+
+pub fn stroke_of(fit: Fit, track: [Reading]) -> DrawnStroke {
+  claim identical(result.pressure, track) and result.pieces.size == fit.pieces.size
+  claim every k, piece in result.pieces { identical(cubic_of(piece), fit.pieces[k].curve) }
+
+  // A paint program may tie the two handles together at any join that isn't marked as a corner.
+  claim every k in 1..result.pieces.size {
+    result.pieces[k - 1].ends_in_corner
+      or is_smooth_join(cubic_of(result.pieces[k - 1]), cubic_of(result.pieces[k]))
+  }
+
+  DrawnStroke {
+    pieces: List.filled_by(fit.pieces.size, index => piece_of(fit, index)),
+    pressure: track,
+  }
+}
+
+spec fn cubic_of(piece: DrawnPiece) -> Cubic {
+  points = piece.points
+  Cubic {
+    start: Point { x: points[0][0], y: points[0][1] },
+    start_handle: Point { x: points[1][0], y: points[1][1] },
+    end_handle: Point { x: points[2][0], y: points[2][1] },
+    end: Point { x: points[3][0], y: points[3][1] },
+  }
+}
+
+fn piece_of(fit: Fit, index: Size) -> DrawnPiece {
+  curve = fit.pieces[index].curve
+  DrawnPiece {
+    points: [pair(curve.start), pair(curve.start_handle), pair(curve.end_handle), pair(curve.end)],
+    ends_in_corner: fit.ends_in_corner(index),
+  }
+}
+
+fn pair(point: Point) -> [F64; 2] { [point.x, point.y] }
