@@ -3,6 +3,9 @@ import math { tau }
 import random
 import vectors { vec2 }
 import ./curve { Cubic, Piece }
+import ./drawing { Drawing, FittedStroke }
+import ./pressure { Reading }
+import ./refit { Refit }
 import ./stroke { Point, Sample, Samples }
 
 pub fn through(points: [(F64, F64)]) -> Samples {
@@ -89,6 +92,8 @@ pub fn polygon(vertices: [(F64, F64)], t: F64) -> Point {
 }
 
 pub const letter_z: List<(F64, F64)> = [(0.0, 0.0), (80.0, 0.0), (0.0, 60.0), (80.0, 60.0)]
+
+pub fn alone(refit: Refit, track: [Reading] = []) -> Drawing { [FittedStroke { refit, track }] }
 
 // Reads a number from a line of the report.
 pub fn number_after(label: Str, line: Str) -> F64 {

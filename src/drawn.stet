@@ -1,21 +1,25 @@
-// A stroke as it's written out: its curves and its pressure, with nothing of how they were found.
+// A stroke as it's written out: its name, curves and pressure, and not how they were found.
 import json { Json }
 import ./curve { Cubic }
+import ./drawing { FittedStroke }
 import ./fit { Fit }
 import ./pressure { Reading }
 import ./smooth { is_smooth_join }
 import ./stroke { Point }
 
 // Numbers are written in full, since rounding could move an end or take a sample out of tolerance.
-pub data DrawnStroke is Json { pieces: List<DrawnPiece>, pressure: List<Reading> }
+pub data DrawnStroke is Json { name: Text?, pieces: List<DrawnPiece>, pressure: List<Reading> }
 
 // `points` are the start, its handle, the end's handle and the end. Unless a piece ends in a
 // corner, the next one leaves in the direction that it arrived.
 pub data DrawnPiece { points: [[F64; 2]; 4], ends_in_corner: Bool }
 
-pub fn stroke_of(fit: Fit, track: [Reading]) -> DrawnStroke {
-  claim identical(result.pressure, track) and result.pieces.size == fit.pieces.size
-  claim every k, piece in result.pieces { identical(cubic_of(piece), fit.pieces[k].curve) }
+pub fn stroke_of(fitted: FittedStroke) -> DrawnStroke {
+  claim result.name == fitted.name and identical(result.pressure, fitted.track)
+  claim result.pieces.size == fitted.refit.fit.pieces.size
+  claim every k, piece in result.pieces {
+    identical(cubic_of(piece), fitted.refit.fit.pieces[k].curve)
+  }
 
   // A paint program may tie the two handles together at any join that isn't marked as a corner.
   claim every k in 1..result.pieces.size {
@@ -23,9 +27,11 @@ pub fn stroke_of(fit: Fit, track: [Reading]) -> DrawnStroke {
       or is_smooth_join(cubic_of(result.pieces[k - 1]), cubic_of(result.pieces[k]))
   }
 
+  fit = fitted.refit.fit
   DrawnStroke {
+    name: fitted.name,
     pieces: List.filled_by(fit.pieces.size, index => piece_of(fit, index)),
-    pressure: track,
+    pressure: fitted.track,
   }
 }
 

@@ -5,10 +5,9 @@
 import cli
 import io
 import system
+import ./drawing { fit_each, is_fit_of }
 import ./output
-import ./pressure
-import ./refit { Refit }
-import ./stroke { Pressure, Samples, Tolerance, Unreadable }
+import ./stroke { Pressure, Stroke, Strokes, Tolerance, Unreadable }
 
 // Fits a pen stroke with few smooth curve pieces.
 data Options {
@@ -23,30 +22,28 @@ Options is cli.Cli {
   pressure_tolerance as "-p --pressure-tolerance AMOUNT"
 }
 
-// The curves are for the stroke that was read, at the two tolerances that the user gave.
-claim before output.curves(refit, track) {
+// The curves are for the strokes that were read, at the two tolerances that the user gave.
+claim before output.curves(drawing) {
   any cli.read<Options>(_, _, _, _, _) returned options {
-    identical(refit.fit.tolerance, options.tolerance)
-      and pressure.is_track_of(track, refit.fit, options.pressure_tolerance)
-      and any read_stroke(_) returned samples { identical(refit.fit.samples, samples) }
+    any read_strokes(_) returned strokes {
+      is_fit_of(drawing, strokes, options.tolerance, options.pressure_tolerance)
+    }
   }
 }
 
 // They're what's written, and what the report is about.
 claim before io.write_stdout(bytes) {
-  any output.curves(_, _) returned text { bytes == text.bytes }
+  any output.curves(_) returned text { bytes == text.bytes }
 }
 
-claim before output.report(refit, track) {
-  any output.curves(written, written_track) returned _ {
-    identical(refit, written) and identical(track, written_track)
-  }
+claim before output.report(drawing) {
+  any output.curves(written) returned _ { identical(drawing, written) }
 }
 
-fn read_stroke(file: cli.File?) -> Samples {
+fn read_strokes(file: cli.File?) -> Strokes {
   bytes = io.reader_or_stdin(file?.path()).read_all() catch e { fail Unreadable { message: "{e}" } }
   text = bytes.utf8() else fail Unreadable { message: "the stroke isn't UTF-8 text" }
-  stroke.parse(text)
+  [Stroke { samples: stroke.parse(text) }]
 }
 
 fn report_error(exit_code: u8, message: Str) -> u8 {
@@ -55,18 +52,16 @@ fn report_error(exit_code: u8, message: Str) -> u8 {
 
 fn main() -> u8 {
   options = cli.read<Options>("fewer-curves") catch e { return cli.report(e) }
-  samples = read_stroke(options.file) catch e { return report_error(2, e.message) }
-  if stroke.is_too_fine(samples, options.tolerance) {
+  strokes = read_strokes(options.file) catch e { return report_error(2, e.message) }
+  if stroke.is_too_fine(strokes[0].samples, options.tolerance) {
     return report_error(2, "the tolerance {options.tolerance} is too fine for these coordinates")
   }
 
-  refit = Refit(samples, options.tolerance)
-  track = pressure.track(refit.fit, options.pressure_tolerance)
-
-  io.write_stdout(output.curves(refit, track)) catch e {
+  drawing = fit_each(strokes, options.tolerance, options.pressure_tolerance)
+  io.write_stdout(output.curves(drawing)) catch e {
     return report_error(3, "the output is incomplete: {e}")
   }
 
-  io.print_error(output.report(refit, track))
+  io.print_error(output.report(drawing))
   0
 }

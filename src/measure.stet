@@ -7,22 +7,26 @@ pub data Errors { largest: F64, mean: F64 }
 
 // A sample's error is its distance from the piece that stands for it. The pieces needn't be valid,
 // and a sample that they leave out has an infinite error.
-pub fn errors(samples: Samples, pieces: [Piece]) -> Errors {
-  var distances = List.filled(samples.size, F64.infinity())
+pub fn distances(samples: Samples, pieces: [Piece]) -> List<F64> {
+  var found = List.filled(samples.size, F64.infinity())
   for piece in pieces {
     for index in piece.first..min(piece.last + 1, samples.size) {
       distance = distance_to(piece.curve, samples[index].point)
-      distances[index] = distances[index].min_ignoring_nan(distance)
+      found[index] = found[index].min_ignoring_nan(distance)
     }
   }
 
+  found
+}
+
+pub fn errors(all_distances: [F64]) -> Errors {
   var largest = 0.0, total = 0.0
-  for distance in distances {
+  for distance in all_distances {
     largest = max(largest, distance)
     total += distance
   }
 
-  Errors { largest, mean: total / F64(samples.size) }
+  Errors { largest, mean: total / F64(all_distances.size) }
 }
 
 // Far from 0, a polynomial's large terms cancel and leave little but rounding. So each half of the

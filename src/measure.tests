@@ -29,14 +29,16 @@ test "a point on the curve has no error" (controls: [(i8, i8); 4], step: u8) {
 test "errors don't depend on where the fitter says that the samples are" {
   samples = through([(0.0, 0.0), (2.0, 3.0), (5.0, -1.0), (9.0, 0.0)])
   curve = cubic([(0, 0), (3, 0), (6, 0), (9, 0)])
-  measured = errors(samples, [Piece { first: 0, last: 3, curve, places: [0.0, 0.9, 0.9, 1.0] }])
+  measured =
+    errors(distances(samples, [Piece { first: 0, last: 3, curve, places: [0.0, 0.9, 0.9, 1.0] }]))
   expect measured.largest.is_near(3.0, 1e-12) and measured.mean.is_near(1.0, 1e-12)
 }
 
 test "a sample that no piece stands for has an infinite error" {
   samples = through([(0.0, 0.0), (9.0, 0.0)])
   curve = cubic([(0, 0), (3, 0), (6, 0), (9, 0)])
-  expect errors(samples, [Piece { first: 1, last: 7, curve, places: [] }]).largest == F64.infinity()
+  expect errors(distances(samples, [Piece { first: 1, last: 7, curve, places: [] }])).largest
+    == F64.infinity()
 }
 
 // The old module fitted this to a pen that jumped and then barely moved, with a tolerance of 0.001.

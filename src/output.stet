@@ -1,41 +1,59 @@
 // What the command writes: the curves as JSON, and a report for a person.
-import json
+import json { Json }
 import ./curve { Piece }
-import ./drawn
-import ./fit { Fit }
+import ./drawing { Drawing, FittedStroke, is_lone_stroke }
+import ./drawn { DrawnStroke }
 import ./measure
-import ./pressure { Reading }
-import ./refit { Refit }
 import ./ruled
 import ./stroke { Samples, Tolerance }
 import ./swing
 
-pub fn curves(refit: Refit, track: [Reading]) -> Text {
-  json.encode(drawn.stroke_of(refit.fit, track)) + "\n"
+data JsonDrawing is Json { strokes: List<DrawnStroke> }
+
+pub fn curves(drawing: Drawing) -> Text {
+  strokes = drawing.map(drawn.stroke_of)
+  text = if is_lone_stroke(drawing) {
+    json.encode(strokes[0])
+  } else {
+    json.encode(JsonDrawing { strokes })
+  }
+
+  text + "\n"
 }
 
-pub fn report(refit: Refit, track: [Reading]) -> Text {
-  (samples, tolerance, pieces) = (refit.fit.samples, refit.fit.tolerance, refit.fit.pieces)
-  verdict = if refit.is_old_valid() { "" } else { " (not valid)" }
+pub fn report(drawing: Drawing) -> Text {
+  var old_fit = Tally {}, new_fit = Tally {}
+  for fitted in drawing {
+    old_fit.add(fitted.refit.fit.samples, fitted.refit.old_pieces)
+    new_fit.add(fitted.refit.fit.samples, fitted.refit.fit.pieces)
+  }
+
+  tolerance = drawing[0].refit.fit.tolerance
+  heading = if is_lone_stroke(drawing) { "" } else { "strokes: {drawing.size}\n" }
+  verdict = if drawing.all(fitted => fitted.refit.is_old_valid()) { "" } else { " (not valid)" }
+  detected = drawing.sum(fitted => fitted.refit.detected.size)
+  kept = drawing.sum(fitted => fitted.refit.fit.corners.size)
   """
-    samples: {samples.size}
-    old fit{verdict}: {summary(samples, tolerance, refit.old_pieces)}
-    new fit: {summary(samples, tolerance, pieces)}
-    corners: {refit.detected.size} detected, {refit.fit.corners.size} kept
-    pressure: {counted(track.size, "stop")}
-    handles saved: {handles(refit.old_pieces) - handles(pieces)}{warnings(refit.fit)}
+    {heading}samples: {drawing.sum(fitted => fitted.refit.fit.samples.size)}
+    old fit{verdict}: {old_fit.summary(tolerance)}
+    new fit: {new_fit.summary(tolerance)}
+    corners: {detected} detected, {kept} kept
+    pressure: {counted(drawing.sum(fitted => fitted.track.size), "stop")}
+    handles saved: {old_fit.handles - new_fit.handles}{drawing.map(warnings).join("")}
     """
 }
 
 // The errors are measured at the samples, so they don't show what the curve does between them.
-fn warnings(fit: Fit) -> Text {
+fn warnings(fitted: FittedStroke) -> Text {
+  fit = fitted.refit.fit
+  place = if fitted.name is some(name) { "in stroke {json.quote(name)}, " } else { "" }
   lines = ruled.lines(fit.samples, fit.tolerance)
   var text = ""
   for piece in fit.pieces {
     for at in piece.first..piece.last {
       if swing.is_wide(fit.samples, fit.tolerance, piece, at)
           or (lines.has(at) and ruled.is_bent(fit.samples, fit.tolerance, piece, at)) {
-        text.add("\nwarning: the curve may stray between samples {at + 1} and {at + 2}; ")
+        text.add("\nwarning: {place}the curve may stray between samples {at + 1} and {at + 2}; ")
         text.add("pin both to keep it straight")
       }
     }
@@ -44,9 +62,18 @@ fn warnings(fit: Fit) -> Text {
   text
 }
 
-fn summary(samples: Samples, tolerance: Tolerance, pieces: [Piece]) -> Text {
-  errors = measure.errors(samples, pieces)
-  size = "{counted(pieces.size, "piece")}, {handles(pieces)} handles"
+// One fit's counts, and each sample's error, over all of a drawing's strokes.
+data Tally { pieces: Size = 0, handles: Int = 0, distances: List<F64> = [] }
+
+fn Tally.add(edit self, samples: Samples, pieces: [Piece]) {
+  @pieces += pieces.size
+  @handles += handles(pieces)
+  @distances += measure.distances(samples, pieces)
+}
+
+fn Tally.summary(self, tolerance: Tolerance) -> Text {
+  errors = measure.errors(@distances)
+  size = "{counted(@pieces, "piece")}, {@handles} handles"
   (largest, mean) = (error_text(errors.largest, tolerance), error_text(errors.mean, tolerance))
   "{size}, largest error {largest}, mean error {mean}"
 }

@@ -4,7 +4,7 @@ import tasks
 import vectors { vec2 }
 import ./curve { Cubic }
 import ./drawings {
-  Scribble, Zoom, bows, flick, is_ruled, is_smooth, letter_z, loops, polygon, scribbled,
+  Scribble, Zoom, alone, bows, flick, is_ruled, is_smooth, letter_z, loops, polygon, scribbled,
   stays_close, through, traced, with_jumps,
 }
 import ./drawn { DrawnStroke }
@@ -27,7 +27,7 @@ test "any scribble keeps the rules, by an independent measure" (
   pieces = refit.fit.pieces
 
   expect refit.is_old_valid() and pieces.size <= refit.old_pieces.size
-  expect measure.errors(samples, pieces).largest <= 1.0 + 1e-9
+  expect measure.errors(measure.distances(samples, pieces)).largest <= 1.0 + 1e-9
 
   var corner_joins = List<Size>()
   for k in 1..pieces.size {
@@ -123,7 +123,8 @@ test "an old fit that's too short to be valid sets no limit" {
 
   refit = Refit(samples, 1.0)
   expect careless.size == 1 and not refit.is_old_valid()
-  expect refit.fit.pieces.size > 1 and measure.errors(samples, refit.fit.pieces).largest <= 1.0
+  expect refit.fit.pieces.size > 1
+    and measure.errors(measure.distances(samples, refit.fit.pieces)).largest <= 1.0
 }
 
 test "a valid old fit is kept if the search can't match it" {
@@ -158,7 +159,7 @@ test "a valid old fit with a kink is written if the search can't match it" {
   with Fitter = NeighborsOnly { old_answer } {
     refit = Refit(samples, 1.0)
     expect refit.fit.pieces == old_answer and refit.fit.ends_in_corner(0)
-    expect output.report(refit, []).lines().has("corners: 0 detected, 0 kept")
+    expect output.report(alone(refit)).lines().has("corners: 0 detected, 0 kept")
   }
 }
 
@@ -178,7 +179,7 @@ test "any valid old fit that's unmatched is written, with just its kinks marked"
     expect refit.fit.pieces == old_answer and refit.fit.corners.is_empty()
     expect refit.detected.size == corners.detect(trail, 1.0).size
 
-    written = json.decode<DrawnStroke>(output.curves(refit, [])).pieces
+    written = json.decode<DrawnStroke>(output.curves(alone(refit))).pieces
     for k in 1..written.size {
       is_kink = not is_smooth(old_answer[k - 1].curve, old_answer[k].curve)
       expect written[k - 1].ends_in_corner == is_kink
@@ -297,12 +298,12 @@ test "no finished curve swings wide without a warning, and the search's own gets
   expect wide >= 20
 }
 
-fn has_warning(refit: Refit) -> Bool { output.report(refit, []).contains("warning: ") }
+fn has_warning(refit: Refit) -> Bool { output.report(alone(refit)).contains("warning: ") }
 
 // Returns the first sample of each step that the report's last lines name, counting from 0.
 fn named_steps(refit: Refit) -> List<Int> {
   var steps = List<Int>()
-  report = output.report(refit, [])
+  report = output.report(alone(refit))
   for line in report.lines()[6..] {
     from = line.words().get(7)?.to_int() else panic("a warning names a sample")
     expect line

@@ -13,6 +13,10 @@ pub type Pressure = F64 where 0.0 <= it <= 1.0
 pub data Sample { point: Point, pressure: Pressure = 1.0, is_pinned: Bool = false }
 pub type Samples = List<Sample> where it.size > 0
 
+// A lone stroke has no name, and each stroke of a drawing has one.
+pub data Stroke { name: Text? = none, samples: Samples }
+pub type Strokes = List<Stroke> where it.size > 0
+
 pub data Unreadable { message: Text }
 
 // A float has about 16 digits, so with a finer tolerance, rounding could take a curve outside it.
