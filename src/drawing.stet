@@ -1,9 +1,10 @@
 // Fits the strokes of a drawing. Each is fitted as if it were alone.
+import ./name { Name }
 import ./pressure { Reading }
 import ./refit { Refit }
 import ./stroke { Pressure, Stroke, Strokes, Tolerance }
 
-pub data FittedStroke { name: Text? = none, refit: Refit, track: List<Reading> }
+pub data FittedStroke { name: Name? = none, refit: Refit, track: List<Reading> }
 
 // A lone stroke is held as a drawing of one stroke, with no name.
 pub type Drawing = List<FittedStroke> where it.size > 0

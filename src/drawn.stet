@@ -3,12 +3,13 @@ import json { Json }
 import ./curve { Cubic }
 import ./drawing { FittedStroke }
 import ./fit { Fit }
+import ./name { Name }
 import ./pressure { Reading }
 import ./smooth { is_smooth_join }
 import ./stroke { Point }
 
 // Numbers are written in full, since rounding could move an end or take a sample out of tolerance.
-pub data DrawnStroke is Json { name: Text?, pieces: List<DrawnPiece>, pressure: List<Reading> }
+pub data DrawnStroke is Json { name: Name?, pieces: List<DrawnPiece>, pressure: List<Reading> }
 
 // `points` are the start, its handle, the end's handle and the end. Unless a piece ends in a
 // corner, the next one leaves in the direction that it arrived.

@@ -1,17 +1,18 @@
 // fewer-curves [FILE]
 //
-// Reads a pen stroke from the named file, or from standard input. Writes its curves to standard
-// output, and a comparison with the old fit to standard error.
+// Reads a pen stroke or a whole drawing from the named file, or from standard input. Writes its
+// curves to standard output, and a comparison with the old fit to standard error.
 import cli
 import io
 import system
 import ./drawing { fit_each, is_fit_of }
+import ./name { quoted }
 import ./output
-import ./stroke { Pressure, Stroke, Strokes, Tolerance, Unreadable }
+import ./stroke { Pressure, Strokes, Tolerance, Unreadable, is_too_fine }
 
-// Fits a pen stroke with few smooth curve pieces.
+// Fits each pen stroke with few smooth curve pieces.
 data Options {
-  file: cli.File?,  // a CSV file with the columns x, y, and optionally pressure and pin
+  file: cli.File?,  // a CSV file with the columns x, y, and optionally stroke, pressure and pin
   tolerance: Tolerance = 1.0,  // how far the curve may be from a sample
   pressure_tolerance: Pressure = 0.02,  // how far the pressure may be from a sample's
 }
@@ -43,7 +44,14 @@ claim before output.report(drawing) {
 fn read_strokes(file: cli.File?) -> Strokes {
   bytes = io.reader_or_stdin(file?.path()).read_all() catch e { fail Unreadable { message: "{e}" } }
   text = bytes.utf8() else fail Unreadable { message: "the stroke isn't UTF-8 text" }
-  [Stroke { samples: stroke.parse(text) }]
+  stroke.parse(text)
+}
+
+// Says which stroke is the first that a distance is too fine for, if there is one.
+fn too_fine(strokes: Strokes, distance: Tolerance) -> Text? {
+  first = try strokes.first_where(stroke => is_too_fine(stroke.samples, distance))
+  subject = if first.name is some(name) { "stroke {quoted(name)}" } else { "these coordinates" }
+  "{distance} is too fine for {subject}"
 }
 
 fn report_error(exit_code: u8, message: Str) -> u8 {
@@ -53,8 +61,8 @@ fn report_error(exit_code: u8, message: Str) -> u8 {
 fn main() -> u8 {
   options = cli.read<Options>("fewer-curves") catch e { return cli.report(e) }
   strokes = read_strokes(options.file) catch e { return report_error(2, e.message) }
-  if stroke.is_too_fine(strokes[0].samples, options.tolerance) {
-    return report_error(2, "the tolerance {options.tolerance} is too fine for these coordinates")
+  if too_fine(strokes, options.tolerance) is some(problem) {
+    return report_error(2, "the tolerance {problem}")
   }
 
   drawing = fit_each(strokes, options.tolerance, options.pressure_tolerance)

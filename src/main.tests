@@ -178,3 +178,72 @@ test "a warning names the step that strays, and pinning its samples straightens 
         + "\n"
   })
 }
+
+const full_pressure = `"pressure":[{"at":0,"pressure":1},{"at":1,"pressure":1}]`
+
+// The JSON of a stroke that's one piece, at full pressure.
+fn entry(name: Str, points: Str) -> Text {
+  "\{\"name\":\"{name}\",\"pieces\":[\{\"points\":{points},\"ends_in_corner\":false}],{full_pressure}}"
+}
+
+test "strokes that touch stay separate, and keep their order" with scenarios {
+  with_tool(() => {
+    run = run_command("", input: "stroke,x,y\n2,0,0\n2,3,0.5\n 2 ,6,0\n1,6,0\n1,12,0\n")
+    first = entry("2", "[[0,0],[2.0275875100994063,0],[3.9724124899005937,0],[6,0]]")
+    second = entry("1", "[[6,0],[8,0],[10,0],[12,0]]")
+    expect run.exit_code == 0 and run.stdout == "\{\"strokes\":[{first},{second}]}\n"
+    expect run.stderr == """
+      strokes: 2
+      samples: 5
+      old fit: 2 pieces, 8 handles, largest error 0.0000, mean error 0.0000
+      new fit: 2 pieces, 8 handles, largest error 0.5000, mean error 0.1000
+      corners: 0 detected, 0 kept
+      pressure: 4 stops
+      handles saved: 0
+
+      """
+  })
+}
+
+test "a drawing of one stroke is still a drawing" with scenarios {
+  with_tool(() => {
+    only = entry("a", "[[0,0],[2,0],[4,0],[6,0]]")
+    expect run_command("", input: "stroke,x,y\na,0,0\na,3,0\na,6,0\n") == CommandResult {
+      stdout: "\{\"strokes\":[{only}]}\n",
+      stderr: "strokes: 1\n{line_report}\n",
+    }
+  })
+}
+
+test "a drawing's warning names its stroke" with scenarios {
+  with_tool(() => {
+    rows = "x,y,stroke\n0,0,a\n3,0,a\n0,0,b\n0,9,b\n0,9,b\n300,9,b\n300,9,b\n300,0,b\n"
+    run = run_command("", input: rows)
+    first = entry("a", "[[0,0],[1,0],[2,0],[3,0]]")
+    second = entry("b", "[[0,0],[0,109.0873786407767],[300,109.08737864077675],[300,0]]")
+    expect run.exit_code == 0 and run.stdout == "\{\"strokes\":[{first},{second}]}\n"
+    expect run.stderr.lines()[7..].join("\n")
+      == `warning: in stroke "b", the curve may stray between samples 3 and 4; `
+        + "pin both to keep it straight"
+
+    renamed = run_command("", input: rows.replace(",b", ",b\\\u{200f}"))
+    expect renamed.stderr.contains("warning: in stroke \"b\\\\\\u200f\", the curve")
+  })
+}
+
+test "one stroke that's refused stops the whole drawing" with scenarios {
+  (rows, message) = each(
+    ("a,0,0\nb,3,0\na,6,0\n", `line 4: stroke "a" comes back after another`),
+    ("a,0,0\nb,3,\n", "line 3: y must be a number from -1e100 to 1e100"),
+    (
+      "near,0,0\nnear,3,0\nfar,2e12,0\nfarther,3e12,0\n",
+      `the tolerance 1 is too fine for stroke "far"`,
+    ),
+    (`"a""b\",2e12,0`, `the tolerance 1 is too fine for stroke "a\"b\\"`),
+    ("", "the drawing has no strokes"),
+  )
+
+  with_tool(() => {
+    expect run_command("", input: "stroke,x,y\n{rows}") == refusal(message)
+  })
+}

@@ -4,6 +4,7 @@ import ./curve { Piece }
 import ./drawing { Drawing, FittedStroke, is_lone_stroke }
 import ./drawn { DrawnStroke }
 import ./measure
+import ./name { quoted }
 import ./ruled
 import ./stroke { Samples, Tolerance }
 import ./swing
@@ -46,7 +47,7 @@ pub fn report(drawing: Drawing) -> Text {
 // The errors are measured at the samples, so they don't show what the curve does between them.
 fn warnings(fitted: FittedStroke) -> Text {
   fit = fitted.refit.fit
-  place = if fitted.name is some(name) { "in stroke {json.quote(name)}, " } else { "" }
+  place = if fitted.name is some(name) { "in stroke {quoted(name)}, " } else { "" }
   lines = ruled.lines(fit.samples, fit.tolerance)
   var text = ""
   for piece in fit.pieces {

@@ -1,6 +1,8 @@
-// A pen stroke as it was sampled, and the CSV file that holds one.
+// Pen strokes as they were sampled, and the CSV file that holds them.
 import csv
+import unicode
 import vectors { Vec2, vec2 }
+import ./name { Name, quoted }
 
 pub type Point = Vec2<F64>
 
@@ -14,7 +16,7 @@ pub data Sample { point: Point, pressure: Pressure = 1.0, is_pinned: Bool = fals
 pub type Samples = List<Sample> where it.size > 0
 
 // A lone stroke has no name, and each stroke of a drawing has one.
-pub data Stroke { name: Text? = none, samples: Samples }
+pub data Stroke { name: Name? = none, samples: Samples }
 pub type Strokes = List<Stroke> where it.size > 0
 
 pub data Unreadable { message: Text }
@@ -24,25 +26,49 @@ pub fn is_too_fine(samples: [Sample], tolerance: Tolerance) -> Bool {
   samples.any(sample => tolerance < 1e-12 * sample.point.max_abs_component())
 }
 
-const columns: List<Text> = ["x", "y", "pressure", "pin"]
+const columns: List<Text> = ["stroke", "x", "y", "pressure", "pin"]
 
 // Reads a header and then a row for each sample. Only the columns x and y are required.
-pub fn parse(text: Str) -> Samples {
-  samples = parse_rows(text) catch csv.ParseError(e) { fail Unreadable { message: "{e}" } }
-  Samples.of(samples) else fail Unreadable { message: "the stroke has no samples" }
+pub fn parse(text: Str) -> Strokes {
+  parse_rows(text) catch csv.ParseError(e) { fail Unreadable { message: "{e}" } }
 }
 
-fn parse_rows(text: Str) -> List<Sample> {
-  var rows = csv.named_reader(text, ','), samples = List<Sample>()
+fn parse_rows(text: Str) -> Strokes {
+  var rows = csv.named_reader(text, ','), strokes = List<Stroke>(), names = Set<Text>()
   rows.rename_columns(name => name.trim().lower_ascii())
 
   // If other columns were skipped, a misspelled "pin" would silently unpin every corner.
   if rows.names.first_where(name => not columns.has(name)) is some(unknown) {
-    fail Unreadable { message: "the column \"{unknown}\" isn't x, y, pressure or pin" }
+    fail Unreadable { message: "the column \"{unknown}\" isn't stroke, x, y, pressure or pin" }
   }
 
-  while rows.next() { samples.push(parse_sample(rows)) }
-  samples
+  while rows.next() {
+    (name, sample) = (parse_name(rows), parse_sample(rows))
+    if edit strokes.last() is some(stroke) and stroke.name == name {
+      stroke.samples.push(sample)
+    } else {
+      if name is some(new) and not names.add(new) {
+        fail bad_cell(rows, "stroke {quoted(new)} comes back after another")
+      }
+
+      strokes.push(Stroke { name, samples: [sample] })
+    }
+  }
+
+  Strokes.of(strokes) else fail Unreadable {
+    message: if rows.names.has("stroke") {
+      "the drawing has no strokes"
+    } else {
+      "the stroke has no samples"
+    },
+  }
+}
+
+fn parse_name(row: csv.Reader) -> Name? {
+  text = unicode.trim(try row.get("stroke"))
+  if text.is_empty() { fail bad_cell(row, "a stroke's name can't be blank") }
+  Name.of(text)
+    else fail bad_cell(row, "a stroke's name can't have a control character, U+FFFE or U+FFFF")
 }
 
 fn parse_sample(row: csv.Reader) -> Sample {
