@@ -15,6 +15,7 @@ data Options {
   file: cli.File?,  // a CSV file with the columns x, y, and optionally stroke, pressure and pin
   tolerance: Tolerance = 1.0,  // how far the curve may be from a sample
   pressure_tolerance: Pressure = 0.02,  // how far the pressure may be from a sample's
+  svg: Bool,  // write SVG in place of JSON
 }
 
 Options is cli.Cli {
@@ -23,8 +24,13 @@ Options is cli.Cli {
   pressure_tolerance as "-p --pressure-tolerance AMOUNT"
 }
 
+// At twice the tolerance, the ink covers every sample.
+fn Options.format(self) -> output.Format {
+  if @svg { :svg(2.0 * @tolerance) } else { :json }
+}
+
 // The curves are for the strokes that were read, at the two tolerances that the user gave.
-claim before output.curves(drawing) {
+claim before output.curves(drawing, _) {
   any cli.read<Options>(_, _, _, _, _) returned options {
     any read_strokes(_) returned strokes {
       is_fit_of(drawing, strokes, options.tolerance, options.pressure_tolerance)
@@ -34,11 +40,11 @@ claim before output.curves(drawing) {
 
 // They're what's written, and what the report is about.
 claim before io.write_stdout(bytes) {
-  any output.curves(_) returned text { bytes == text.bytes }
+  any output.curves(_, _) returned text { bytes == text.bytes }
 }
 
 claim before output.report(drawing) {
-  any output.curves(written) returned _ { identical(drawing, written) }
+  any output.curves(written, _) returned _ { identical(drawing, written) }
 }
 
 fn read_strokes(file: cli.File?) -> Strokes {
@@ -66,7 +72,7 @@ fn main() -> u8 {
   }
 
   drawing = fit_each(strokes, options.tolerance, options.pressure_tolerance)
-  io.write_stdout(output.curves(drawing)) catch e {
+  io.write_stdout(output.curves(drawing, options.format())) catch e {
     return report_error(3, "the output is incomplete: {e}")
   }
 

@@ -244,6 +244,55 @@ test "one stroke that's refused stops the whole drawing" with scenarios {
   )
 
   with_tool(() => {
-    expect run_command("", input: "stroke,x,y\n{rows}") == refusal(message)
+    expect run_command(each("", "--svg"), input: "stroke,x,y\n{rows}") == refusal(message)
+  })
+}
+
+fn svg_of(view_box: Str, width: Str, paths: [Text]) -> Text {
+  `<svg xmlns="http://www.w3.org/2000/svg" `
+    + "viewBox=\"{view_box}\" fill=\"none\" stroke=\"black\" stroke-width=\"{width}\" "
+    + `stroke-linecap="round" stroke-linejoin="round">`
+    + "\n{paths.join("\n")}\n</svg>\n"
+}
+
+test "a drawing's SVG has a path for each stroke, and the same report" with scenarios {
+  rows = """
+    stroke,x,y,pressure,pin
+    step,0,0,0.2,
+    step,30,0,0.8,1
+    step,30,30,0.2,1
+    step,60,30,0.2,
+    "<i>, ""dot"" & all",3,-6,0.75,
+
+    """
+
+  step = `<path data-name="step" d="M0,0 C10,0 20,0 30,0 C30,10 30,20 30,30 C40,30 50,30 60,30" `
+    + `data-corners="1 2" data-pressure="0,0.2 1,0.8 2,0.2 3,0.2"/>`
+  dot = `<path data-name="&lt;i&gt;, &quot;dot&quot; &amp; all" d="M3,-6 C3,-6 3,-6 3,-6" `
+    + `data-corners="" data-pressure="1,0.75"/>`
+
+  with_tool(() => {
+    run = run_command("--svg", input: rows)
+    expect run.exit_code == 0 and run.stdout == svg_of("-2 -8 64 40", "2", [step, dot])
+    expect run.stderr.starts_with("strokes: 2\n")
+    expect run.stderr == run_command("", input: rows).stderr
+  })
+}
+
+test "the line is twice as wide as the tolerance" with scenarios {
+  only = `<path data-name="only" d="M9,0 C9,-2 9,-4 9,-6" data-corners="" data-pressure="0,1 1,1"/>`
+  with_tool(() => {
+    run = run_command("--svg -t 0.25", input: "stroke,x,y\nonly,9,0\nonly,9,-6\n")
+    expect run.exit_code == 0 and run.stdout == svg_of("8.5 -6.5 1 7", "0.5", [only])
+    expect run.stderr.starts_with("strokes: 1\n")
+    expect run_command("line.csv --svg -t 1e100").stdout.contains(`stroke-width="2e+100"`)
+  })
+}
+
+test "a lone stroke's path has no name" with scenarios {
+  line = `<path d="M0,0 C2,0 4,0 6,0" data-corners="" data-pressure="0,1 1,1"/>`
+  with_tool(() => {
+    expect run_command("--svg line.csv")
+      == CommandResult { stdout: svg_of("-2 -2 10 4", "2", [line]), stderr: "{line_report}\n" }
   })
 }

@@ -1,4 +1,4 @@
-// What the command writes: the curves as JSON, and a report for a person.
+// What the command writes: the curves as JSON or SVG, and a report for a person.
 import json { Json }
 import ./curve { Piece }
 import ./drawing { Drawing, FittedStroke, is_lone_stroke }
@@ -7,19 +7,20 @@ import ./measure
 import ./name { quoted }
 import ./ruled
 import ./stroke { Samples, Tolerance }
+import ./svg
 import ./swing
+
+pub type Format = json | svg(width: F64)
 
 data JsonDrawing is Json { strokes: List<DrawnStroke> }
 
-pub fn curves(drawing: Drawing) -> Text {
+pub fn curves(drawing: Drawing, format: Format = :json) -> Text {
   strokes = drawing.map(drawn.stroke_of)
-  text = if is_lone_stroke(drawing) {
-    json.encode(strokes[0])
-  } else {
-    json.encode(JsonDrawing { strokes })
+  match format {
+    :json if is_lone_stroke(drawing) => json.encode(strokes[0]) + "\n"
+    :json => json.encode(JsonDrawing { strokes }) + "\n"
+    :svg(width) => svg.document(strokes, width)
   }
-
-  text + "\n"
 }
 
 pub fn report(drawing: Drawing) -> Text {

@@ -1,0 +1,46 @@
+// Writes strokes as SVG, from the same values that the JSON is written from.
+import codec
+import json
+import ./drawn { DrawnStroke }
+import ./view_box
+
+const markup = ascii_set(`&<>"`)
+
+pub fn document(strokes: [DrawnStroke], width: F64) -> Text {
+  box = view_box.around(strokes, width)
+  bounds = [box.x.start, box.y.start, box.x.size, box.y.size].map(number).join(" ")
+
+  // Round ends and joins keep the ink within half the width of the curve, and make a dot show.
+  var text = `<svg xmlns="http://www.w3.org/2000/svg"`
+    + attribute("viewBox", bounds)
+    + ` fill="none" stroke="black"`
+    + attribute("stroke-width", number(width))
+    + ` stroke-linecap="round" stroke-linejoin="round">`
+    + "\n"
+
+  for stroke in strokes { text.add(path(stroke)) }
+  text + "</svg>\n"
+}
+
+fn path(stroke: DrawnStroke) -> Text {
+  var commands = "M{pair(stroke.pieces[0].points[0])}", corners = List<Text>()
+  for index, piece in stroke.pieces {
+    commands.add(" C{piece.points[1..].map(pair).join(" ")}")
+    if piece.ends_in_corner { corners.push("{index + 1}") }
+  }
+
+  stops = stroke.pressure.map(stop => pair([stop.at, stop.pressure]))
+  "<path"
+    + (stroke.name.map(name => attribute("data-name", name)) else "")
+    + attribute("d", commands)
+    + attribute("data-corners", corners.join(" "))
+    + attribute("data-pressure", stops.join(" "))
+    + "/>\n"
+}
+
+fn attribute(name: Str, value: Str) -> Text { " {name}=\"{codec.escape_markup(value, markup)}\"" }
+
+fn pair(numbers: [F64; 2]) -> Text { "{number(numbers[0])},{number(numbers[1])}" }
+
+// Plain interpolation would drop the sign of -0.0, which the JSON keeps.
+fn number(value: F64) -> Text { json.encode(value) }
