@@ -16,17 +16,19 @@ data Options {
   tolerance: Tolerance = 1.0,  // how far the curve may be from a sample
   pressure_tolerance: Pressure = 0.02,  // how far the pressure may be from a sample's
   svg: Bool,  // write SVG in place of JSON
-}
+  width: Tolerance?,  // how wide the SVG's line is (twice the tolerance by default)
+} where svg or width is none, "--width needs --svg"
 
 Options is cli.Cli {
   file as "FILE",
   tolerance as "-t --tolerance DISTANCE",
-  pressure_tolerance as "-p --pressure-tolerance AMOUNT"
+  pressure_tolerance as "-p --pressure-tolerance AMOUNT",
+  width as "--width DISTANCE"
 }
 
 // At twice the tolerance, the ink covers every sample.
 fn Options.format(self) -> output.Format {
-  if @svg { :svg(2.0 * @tolerance) } else { :json }
+  if @svg { :svg(@width else (2.0 * @tolerance)) } else { :json }
 }
 
 // The curves are for the strokes that were read, at the two tolerances that the user gave.
@@ -69,6 +71,10 @@ fn main() -> u8 {
   strokes = read_strokes(options.file) catch e { return report_error(2, e.message) }
   if too_fine(strokes, options.tolerance) is some(problem) {
     return report_error(2, "the tolerance {problem}")
+  }
+
+  if options.width is some(width) and too_fine(strokes, width) is some(problem) {
+    return report_error(2, "the width {problem}")
   }
 
   drawing = fit_each(strokes, options.tolerance, options.pressure_tolerance)

@@ -296,3 +296,45 @@ test "a lone stroke's path has no name" with scenarios {
       == CommandResult { stdout: svg_of("-2 -2 10 4", "2", [line]), stderr: "{line_report}\n" }
   })
 }
+
+test "a width is used as it's given, and the box holds the control points" with scenarios {
+  bow = `<path d="M0,0 C0,109.0873786407767 300,109.08737864077675 300,0" `
+    + `data-corners="" data-pressure="0,1 1,1"/>`
+
+  with_tool(() => {
+    run = run_command("--svg --width 0.5", input: "x,y\n0,0\n0,9\n0,9\n300,9\n300,9\n300,0\n")
+    expect run.exit_code == 0
+    expect run.stdout == svg_of("-0.5 -0.5 301 110.08737864077675", "0.5", [bow])
+    expect run.stderr.contains("warning: the curve may stray between samples 3 and 4")
+  })
+}
+
+test "a width is refused outside a tolerance's limits, or without --svg" with scenarios {
+  with_tool(() => {
+    for width in ["0", "-1", "nan", "inf", "wide", "9e-101", "1.1e100"] {
+      refused = run_command("--svg --width={width}", input: "x,y\n0,0\n")
+      expect refused.exit_code == 2 and refused.stdout == "" and refused.stderr.contains("--width")
+    }
+
+    for width in ["1e-100", "1e100"] {
+      expect run_command("--svg --width {width}", input: "x,y\n0,0\n").exit_code == 0
+    }
+
+    expect run_command("line.csv --width 2") == refusal("--width needs --svg (see --help)")
+  })
+}
+
+test "a width that's too fine for any stroke is refused" with scenarios {
+  with_tool(() => {
+    rows = "x,y\n0,0\n0,-300\n"
+    expect run_command("--svg --width 2.9e-10", input: rows)
+      == refusal("the width 2.9e-10 is too fine for these coordinates")
+    expect run_command("--svg --width 3e-10", input: rows).exit_code == 0
+
+    page = "stroke,x,y\nnear,0,0\nfar,0,-300\nfarther,400,0\n"
+    expect run_command("--svg --width 2.9e-10", input: page)
+      == refusal(`the width 2.9e-10 is too fine for stroke "far"`)
+    expect run_command("--svg --width 2.9e-10 -t 3.5e-10", input: page)
+      == refusal(`the tolerance 3.5e-10 is too fine for stroke "farther"`)
+  })
+}
