@@ -15,18 +15,21 @@ pub data DrawnStroke is Json { name: Name?, pieces: List<DrawnPiece>, pressure: 
 // corner, the next one leaves in the direction that it arrived.
 pub data DrawnPiece { points: [[F64; 2]; 4], ends_in_corner: Bool }
 
-pub fn stroke_of(fitted: FittedStroke) -> DrawnStroke {
-  claim result.name == fitted.name and identical(result.pressure, fitted.track)
-  claim result.pieces.size == fitted.refit.fit.pieces.size
-  claim every k, piece in result.pieces {
-    identical(cubic_of(piece), fitted.refit.fit.pieces[k].curve)
-  }
+// Whether a stroke has exactly its fit's name, curves and stops, and marks each join that isn't
+// smooth. A paint program may tie the two handles together at any that isn't marked.
+pub spec fn is_drawn_from(stroke: DrawnStroke, fitted: FittedStroke) -> Bool {
+  (pieces, fit) = (stroke.pieces, fitted.refit.fit)
+  stroke.name == fitted.name
+    and identical(stroke.pressure, fitted.track)
+    and pieces.size == fit.pieces.size
+    and (every k, piece in pieces { identical(cubic_of(piece), fit.pieces[k].curve) })
+    and every k in 1..pieces.size {
+      pieces[k - 1].ends_in_corner or is_smooth_join(cubic_of(pieces[k - 1]), cubic_of(pieces[k]))
+    }
+}
 
-  // A paint program may tie the two handles together at any join that isn't marked as a corner.
-  claim every k in 1..result.pieces.size {
-    result.pieces[k - 1].ends_in_corner
-      or is_smooth_join(cubic_of(result.pieces[k - 1]), cubic_of(result.pieces[k]))
-  }
+pub fn stroke_of(fitted: FittedStroke) -> DrawnStroke {
+  claim is_drawn_from(result, fitted)
 
   fit = fitted.refit.fit
   DrawnStroke {

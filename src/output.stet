@@ -15,12 +15,22 @@ pub type Format = json | svg(width: F64)
 data JsonDrawing is Json { strokes: List<DrawnStroke> }
 
 pub fn curves(drawing: Drawing, format: Format = :json) -> Text {
+  // Both formats are written from the same strokes, and neither leaves one out.
+  claim before svg.document(written, _) { is_all_of(written, drawing) }
+  claim before json.encode<JsonDrawing>(written) { is_all_of(written.strokes, drawing) }
+  claim before json.encode<DrawnStroke>(written) { is_all_of([written], drawing) }
+
   strokes = drawing.map(drawn.stroke_of)
   match format {
     :json if is_lone_stroke(drawing) => json.encode(strokes[0]) + "\n"
     :json => json.encode(JsonDrawing { strokes }) + "\n"
     :svg(width) => svg.document(strokes, width)
   }
+}
+
+spec fn is_all_of(written: [DrawnStroke], drawing: [FittedStroke]) -> Bool {
+  written.size == drawing.size
+    and every k, stroke in written { drawn.is_drawn_from(stroke, drawing[k]) }
 }
 
 pub fn report(drawing: Drawing) -> Text {
