@@ -1,8 +1,9 @@
 # Fewer Curves per Stroke
 
-Fits a freehand pen stroke with few smooth cubic Bezier pieces. It keeps the old C module's fitter
-for a single curve, but chooses all the joins together, where the old module split at the worst
-point. It detects deliberate corners, tracks pen pressure, and reports the handles saved.
+Fits a freehand pen stroke, or a whole drawing, with few smooth cubic Bezier pieces, and writes JSON
+or SVG. It keeps the old C module's fitter for a single curve, but chooses all the joins together,
+where the old module split at the worst point. It detects deliberate corners, tracks pen pressure,
+and reports the handles saved.
 
 ## Running it
 Build it with `stet build`, which needs a C compiler. The program is tmp/main, and it needs the
@@ -16,13 +17,15 @@ folder main.foreign beside it.
     pressure: 7 stops
     handles saved: 18
 
-It reads one stroke as CSV, from a file or standard input. The columns are `x` and `y`, and
-optionally `pressure` (0 to 1) and `pin` (1 for a pinned corner, and otherwise 0 or blank).
+It reads CSV, from a file or standard input. The columns are `x` and `y`, and optionally `pressure`
+(0 to 1), `pin` (1 for a pinned corner, and otherwise 0 or blank) and `stroke` (see Drawings).
 
 | Option | | Default |
 |-|-|-|
 | `-t`, `--tolerance` | How far the curve may be from a sample, in the stroke's units | 1 |
 | `-p`, `--pressure-tolerance` | How far the pressure may be from a sample's | 0.02 |
+| `--svg` | Write SVG in place of JSON | |
+| `--width` | How wide the SVG's line is, in the stroke's units | Twice the tolerance |
 
 The report goes to standard error, and the curves to standard output:
 
@@ -53,6 +56,40 @@ It exits with 2 for a bad option or stroke, with 3 if the curves couldn't be wri
 if the curve fails one of the checks below. A tolerance that's less than 1e-12 times the largest
 coordinate, ignoring signs, is refused as too fine, with 2.
 
+### Drawings
+A `stroke` column makes the input a drawing, and names each row's stroke. Names are trimmed, and
+then compared exactly. Consecutive rows with one name are one stroke. A name is refused if it's blank,
+comes back after another, or has a control character or any other that XML can't hold.
+
+Each stroke is fitted as if it were alone. If any would be refused alone, or there are none, it exits
+with 2 and writes no curves. The JSON is `{"strokes":[...]}`, even for one stroke, and each entry has
+`name`, `pieces` and `pressure`.
+
+The report starts with a line such as `strokes: 2`. Its counts are sums, its errors are over all the
+samples, and the old fit is marked as not valid if any stroke's is. A warning names its stroke, and
+counts samples from 1 within it:
+
+    warning: in stroke "b", the curve may stray between samples 3 and 4; pin both to keep it straight
+
+### SVG
+`--svg` writes one path for each stroke, with the same report:
+
+    $ printf 'stroke,x,y,pin\nL,0,0,\nL,0,9,1\nL,6,9,\n' | tmp/main --svg 2> /dev/null
+    <svg xmlns="http://www.w3.org/2000/svg" viewBox="-2 -2 10 13" fill="none" stroke="black" stroke-width="2" stroke-linecap="round" stroke-linejoin="round">
+    <path data-name="L" d="M0,0 C0,3 0,6 0,9 C2,9 4,9 6,9" data-corners="1" data-pressure="0,1 2,1"/>
+    </svg>
+
+- `d` has a C for each piece, with the JSON's numbers. Nothing is flipped, scaled, rounded or closed.
+- `data-name` is left out if there's no `stroke` column.
+- `data-corners` lists the joins that are marked as corners. Join 1 ends the first piece.
+- `data-pressure` lists the stops, as `at,pressure`. An SVG line has one width, so **pressure is
+  carried but not shown.**
+- `viewBox` is the smallest box that holds every end, join and control point, grown by the width on
+  each side.
+
+At the default width, the ink covers every sample. A given width has a tolerance's limits, and can
+be too fine in the same way. Outside them, or without `--svg`, it's refused with 2.
+
 ## How it works
 legacy/ has the old module, which runs in a sandbox. src/corners.stet finds the corners. Between
 corners and pins, src/search.stet offers many joins and directions, asks the old fitter which pairs
@@ -64,7 +101,9 @@ again, taking no piece that does, and letting the route turn at the lines' ends.
 On synthetic handwriting it saves 40% to 75% of the handles, though a simple, clean stroke may have
 none to save. It takes about 0.15 s for 1,000 samples, or 1 s if the pen only trembles in place. The
 slowest case found takes 9 s for 1,000, where it needs a thorough search to match the old fit.
-Straightening ruled lines takes two to four times as long as a stroke without them.
+Straightening ruled lines takes two to four times as long as a stroke without them. A drawing takes
+no longer than its strokes do one at a time: about 105 s for 5,000 strokes of 100 samples, and 7 s and
+0.9 GB for a million dots.
 
 ## What's proved
 Nothing is proved about the C or the search. **These rules are checked on every run,** and it's
@@ -78,17 +117,22 @@ gives them.
 - Each join is smooth, unless it's at a pinned position or a kept corner, or the whole curve is the
   old fit. Each kept corner is a join.
 
+The SVG's box is checked on every run too, and is widened until it passes. It's proved that the box
+that's found has more than half the line's width to spare around every end, join and control point.
+
 These are proved outright, for any run that finishes:
-- The curve is checked against the samples that were read, at the tolerance that was read from the
-  options. The old module is asked for that same tolerance.
-- If the old fit passes the first three checks, the result has no more pieces than it.
+- Each stroke that was read gets one curve, in order and under its own name. The curve is checked
+  against that stroke's samples alone, at the tolerance that was read from the options. The old module
+  is asked for that same tolerance.
+- If a stroke's old fit passes the first three checks, its result has no more pieces than that.
 - Each corner that's kept is among those counted as detected.
 - The pressure stops are in order. Where the curve passes each sample, the track has that sample's
   pressure, to within the pressure tolerance that was read from the options. Every stop is one
   sample's own pressure, where the curve passes that sample.
-- A drawing has exactly its fit's curves and its track's stops, and marks every join that isn't
-  smooth as a corner. The proof stops there, short of turning the drawing into JSON.
-- The curves that are written and the report are made from the same fit and track.
+- Whether it's for JSON or SVG, the writer is given every stroke, with exactly its name, its fit's
+  curves and its track's stops, and with every join that isn't smooth marked as a corner. The proof
+  stops there, short of turning them into text.
+- The curves that are written and the report are made from the same fits and tracks.
 
 ## What's only tested
 - The formulas for a point on a cubic and for a smooth join. The checks and the proofs rely on both.
@@ -103,6 +147,11 @@ These are proved outright, for any run that finishes:
 - That the route is the shortest on offer, and that a stroke's units make no difference.
 - Everything in the report, including its warnings. Its errors are compared with a walk along the
   curves.
-- That a tolerance is refused just if it's too fine.
+- That a tolerance or a width is refused just if it's too fine.
+- That a stroke in a drawing gets the very same curves and pressure as it does alone.
+- That the SVG is well formed and has just what the JSON has, and that its box is the one that was
+  found, and no larger than it should be. test/whole_page.py reads 2,000 strokes' SVG with an XML
+  parser, and compares each stroke with the JSON, and with a run of its own.
+- Which rows make a stroke, and which names are refused.
 - Reading the options and the CSV, and writing the JSON. test/long_stroke.py checks the written
   curves and the report of them for 30,000 samples, with none of the program's code.
