@@ -1,9 +1,11 @@
 # Notes
 
 ## Open questions about the spec
-- **Which spaces are trimmed from a stroke's name?** Here it's all of Unicode's, so that a no-break
-  space can't split a stroke unseen, or be a whole name. A tab or a line break is trimmed at an end
-  of a name, and refused inside one.
+- **What should happen when every sample is on the page, but some ink or a handle isn't?** A sample
+  may be right on the page's edge, and an SVG of just the page would then break rule 11. Here that
+  rule wins: the SVG is made larger than the page on that side, which keeps rules 12 and 13 too. The
+  report doesn't say so. If it grows at the left or the top, it lines up with the page's other
+  drawings by its coordinates, and not by its corner.
 
 ## Rules that must always hold
 1. Every point that I drew is within the tolerance of the finished curve.
@@ -18,6 +20,8 @@
 9. Each stroke in my drawing gets exactly the curves and pressure that it would get alone.
 10. The SVG is well formed, and has exactly the names, curves, corners and pressure that the JSON has.
 11. No ink or handle is cut off at the SVG's edge.
+12. A page moves nothing: each path is exactly what it would be without one.
+13. With a page, one unit of my drawing is one pixel of the SVG, across and down.
 
 ## Other rules
 - legacy/ stands in for the old module, and the handles saved are counted against it. It knows
@@ -63,6 +67,8 @@
   fit in a float.
 - The limit for a tolerance that's too fine is 1e-12. Right at it, rounding is still a ten-thousandth
   of the tolerance, so a reported error can be over by that much.
+- All of Unicode's spaces are trimmed from a name, so that a no-break space can't split a stroke
+  unseen, or be a whole name. A tab or a line break is trimmed at an end, and refused inside.
 - A name can't have U+0000 to U+001F, U+007F to U+009F, U+FFFE or U+FFFF.
 - A message quotes a name as a JSON string. A character that would disturb a terminal, such as a mark
   that changes the direction of text, is written there as a `\u` escape.
@@ -70,3 +76,7 @@
   named. If both are too fine, the tolerance is what's reported. The default width is never refused.
 - If a control point is so far out that rounding would swallow the viewBox's margin, the margin on
   that axis is doubled until rule 11 holds.
+- An edge of the page moves only if the curve's own ink, or a handle, would cross it. Touching it
+  isn't crossing it, and a handle has no ink. It then goes where it would be with no page.
+- A drawing's first sample that's off the page is the first in the input, whichever edge it's past.
+- If `--width` and `--page` are both given without `--svg`, the message names both.
