@@ -36,6 +36,30 @@ pub fn Cubic.part(self, from: F64, to: F64) -> Cubic {
   }
 }
 
+// Returns the points where the curve ends, or turns back in x or in y. No other is farther out.
+pub fn Cubic.extremes(self) -> List<Point> {
+  (first, middle, last) = (@start_handle - @start, @end_handle - @start_handle, @end - @end_handle)
+  turns = zeros(first.x, middle.x, last.x) + zeros(first.y, middle.y, last.y)
+
+  // Unlike `at`, this gives exactly the same x or y all along a line that's upright or level.
+  turns.map(t => {
+    s = 1.0 - t
+    @start
+      + (first * (t * (3.0 * s + t * t)) + middle * (t * t * (3.0 * s + t)) + last * (t * t * t))
+  }) + [@start, @end]
+}
+
+// Returns where the quadratic Bezier curve with these three values is 0, strictly between its ends.
+fn zeros(first: F64, middle: F64, last: F64) -> List<F64> {
+  (a, half_b) = (first - 2.0 * middle + last, middle - first)
+  discriminant = middle * middle - first * last
+  if discriminant < 0.0 { return [] }
+
+  // This form still finds the one root when `a` is 0, or nearly. The other is then out of range.
+  q = -(half_b + discriminant.sqrt().copysign(half_b))
+  [q / a, first / q].filter(t => 0.0 < t < 1.0)
+}
+
 // Returns the stretch from where a piece passes the sample `at` to where it passes the next.
 pub fn Piece.stretch(self, at: Int) -> Cubic {
   @curve.part(@places[at - @first], @places[at + 1 - @first])
