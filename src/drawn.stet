@@ -39,7 +39,7 @@ pub fn stroke_of(fitted: FittedStroke) -> DrawnStroke {
   }
 }
 
-spec fn cubic_of(piece: DrawnPiece) -> Cubic {
+pub fn cubic_of(piece: DrawnPiece) -> Cubic {
   points = piece.points
   Cubic {
     start: Point { x: points[0][0], y: points[0][1] },
