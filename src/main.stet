@@ -8,6 +8,7 @@ import system
 import ./drawing { fit_each, is_fit_of }
 import ./name { quoted }
 import ./output
+import ./page { Page }
 import ./stroke { Pressure, Strokes, Tolerance, Unreadable, is_too_fine }
 
 // Fits each pen stroke with few smooth curve pieces.
@@ -17,18 +18,23 @@ data Options {
   pressure_tolerance: Pressure = 0.02,  // how far the pressure may be from a sample's
   svg: Bool,  // write SVG in place of JSON
   width: Tolerance?,  // how wide the SVG's line is (twice the tolerance by default)
-} where svg or width is none, "--width needs --svg"
+  page: Page?,  // the page that the SVG shows, as in 800x600 (just the strokes by default)
+}
+  where svg or width is none or page is none, "--width and --page need --svg",
+    svg or width is none, "--width needs --svg",
+    svg or page is none, "--page needs --svg"
 
 Options is cli.Cli {
   file as "FILE",
   tolerance as "-t --tolerance DISTANCE",
   pressure_tolerance as "-p --pressure-tolerance AMOUNT",
-  width as "--width DISTANCE"
+  width as "--width DISTANCE",
+  page as "--page WIDTHxHEIGHT"
 }
 
 // At twice the tolerance, the ink covers every sample.
 fn Options.format(self) -> output.Format {
-  if @svg { :svg(@width else (2.0 * @tolerance)) } else { :json }
+  if @svg { :svg(@width else (2.0 * @tolerance), @page) } else { :json }
 }
 
 // The curves are for the strokes that were read, at the two tolerances that the user gave.

@@ -338,3 +338,111 @@ test "a width that's too fine for any stroke is refused" with scenarios {
       == refusal(`the tolerance 3.5e-10 is too fine for stroke "farther"`)
   })
 }
+
+fn page_of(across: Str, down: Str, width: Str, paths: [Text], corner: Str = "0 0") -> Text {
+  svg_of("{corner} {across} {down}", width, paths)
+    .replace(" viewBox=", " width=\"{across}\" height=\"{down}\" viewBox=")
+}
+
+test "a lone stroke's SVG shows the page, and has the same report" with scenarios {
+  rows = "x,y\n100,200\n130,200\n"
+  line = `<path d="M100,200 C110,200 120,200 130,200" data-corners="" data-pressure="0,1 1,1"/>`
+  with_tool(() => {
+    run = run_command("--svg --page 800x600", input: rows)
+    expect run.exit_code == 0 and run.stdout == page_of("800", "600", "2", [line])
+    expect run.stderr.starts_with("samples: 2\n")
+    expect run.stderr == run_command("", input: rows).stderr
+  })
+}
+
+test "a drawing's SVG shows the page, with the width that's given" with scenarios {
+  rows = """
+    stroke,x,y,pressure,pin
+    L,30,210,0.2,
+    L,30,240,0.8,1
+    L,60,240,0.2,
+    dot,90,240,0.75,
+
+    """
+
+  letter = `<path data-name="L" d="M30,210 C30,220 30,230 30,240 C40,240 50,240 60,240" `
+    + `data-corners="1" data-pressure="0,0.2 1,0.8 2,0.2"/>`
+  dot = `<path data-name="dot" d="M90,240 C90,240 90,240 90,240" `
+    + `data-corners="" data-pressure="1,0.75"/>`
+
+  with_tool(() => {
+    run = run_command("--svg --page 210x297.5 --width 0.5", input: rows)
+    expect run.exit_code == 0 and run.stdout == page_of("210", "297.5", "0.5", [letter, dot])
+    expect run.stderr.starts_with("strokes: 2\n")
+  })
+}
+
+test "a page's numbers are written as the SVG's others are" with scenarios {
+  (page, across, down) = each(("8e2x600.0", "800", "600"), ("1E100x+0100.", "1e+100", "100"))
+  ink = `<path data-name="ink" d="M700,90 C700,80 700,70 700,60" `
+    + `data-corners="" data-pressure="0,1 1,1"/>`
+
+  with_tool(() => {
+    run = run_command("--page {page} --svg -t 0.25", input: "stroke,x,y\nink,700,90\nink,700,60\n")
+    expect run.exit_code == 0 and run.stdout == page_of(across, down, "0.5", [ink])
+    expect run.stderr.starts_with("strokes: 1\n")
+  })
+}
+
+test "the SVG grows to keep ink that's on the page's edge, at a pixel to a unit" with scenarios {
+  line = `<path d="M0,0 C2,0 4,0 6,0" data-corners="" data-pressure="0,1 1,1"/>`
+  with_tool(() => {
+    expect run_command("line.csv --svg --page 6x50") == CommandResult {
+      stdout: page_of("10", "52", "2", [line], corner: "-2 -2"),
+      stderr: "{line_report}\n",
+    }
+  })
+}
+
+// Every sample is at least 10 from an edge, and the curve's own ink reaches only to 93.
+test "the SVG grows to keep a handle that's past the page" with scenarios {
+  rows = "x,y\n10,10\n10,19\n310,19\n310,10\n"
+  with_tool(() => {
+    cropped = run_command("--svg", input: rows)
+    path = copy cropped.stdout.lines()[1]
+    for (page, down) in [("320x100", "121.08737864077675"), ("320x120", "120")] {
+      expect run_command("--svg --page {page}", input: rows)
+        == CommandResult { stdout: page_of("320", down, "2", [path]), stderr: cropped.stderr }
+    }
+  })
+}
+
+test "each side of a page is accepted just if it would be as a tolerance" with scenarios {
+  sides = [
+    "8", "+8", ".5", "5.", "08", "1E+2", "1e-100", "1e100", "9e-101", "1.1e100", "0", "-8", "",
+    "1e", "1_0", "1,5", "8px", "inf", "nan", "٨",
+  ]
+
+  with_tool(() => {
+    for side in sides {
+      code = run_command("--tolerance={side}", input: "x,y\n0,0\n").exit_code
+      for page in ["{side}x600", "800x{side}"] {
+        run = run_command("--svg --page={page}", input: "x,y\n0,0\n")
+        expect run.exit_code == code
+        expect code == 0 or (run.stdout == "" and run.stderr.contains("--page"))
+      }
+    }
+  })
+}
+
+test "a page that isn't two numbers with one x between them is refused" with scenarios {
+  page = each("800x0", "800", "800X600", "800×600", "800xx600", "8x6x4", "x", `"800 x 600"`)
+  with_tool(() => {
+    expect run_command("--svg --page {page}", input: "x,y\n100,200\n130,200\n")
+      == refusal("--page must be two numbers from 1e-100 to 1e100, such as 800x600 (see --help)")
+  })
+}
+
+test "a page is refused without --svg" with scenarios {
+  with_tool(() => {
+    expect run_command("--page 800x600", input: "x,y\n100,200\n130,200\n")
+      == refusal("--page needs --svg (see --help)")
+    expect run_command("line.csv --page 800x600 --width 2")
+      == refusal("--width and --page need --svg (see --help)")
+  })
+}

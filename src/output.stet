@@ -5,18 +5,19 @@ import ./drawing { Drawing, FittedStroke, is_lone_stroke }
 import ./drawn { DrawnStroke }
 import ./measure
 import ./name { quoted }
+import ./page { Page }
 import ./ruled
 import ./stroke { Samples, Tolerance }
 import ./svg
 import ./swing
 
-pub type Format = json | svg(width: F64)
+pub type Format = json | svg(width: F64, page: Page?)
 
 data JsonDrawing is Json { strokes: List<DrawnStroke> }
 
 pub fn curves(drawing: Drawing, format: Format = :json) -> Text {
   // Both formats are written from the same strokes, and neither leaves one out.
-  claim before svg.document(written, _) { is_all_of(written, drawing) }
+  claim before svg.document(written, _, _) { is_all_of(written, drawing) }
   claim before json.encode<JsonDrawing>(written) { is_all_of(written.strokes, drawing) }
   claim before json.encode<DrawnStroke>(written) { is_all_of([written], drawing) }
 
@@ -24,7 +25,7 @@ pub fn curves(drawing: Drawing, format: Format = :json) -> Text {
   match format {
     :json if is_lone_stroke(drawing) => json.encode(strokes[0]) + "\n"
     :json => json.encode(JsonDrawing { strokes }) + "\n"
-    :svg(width) => svg.document(strokes, width)
+    :svg(width, page) => svg.document(strokes, width, page)
   }
 }
 

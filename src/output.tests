@@ -184,10 +184,10 @@ fn numbered(strokes: [Samples]) -> Drawing {
   fit_each(named, 1.0, 0.02)
 }
 
-type Page = List<Scribble> where 1 <= it.size <= 4
+type Scribbles = List<Scribble> where 1 <= it.size <= 4
 
 // On so small a grid, the strokes often touch.
-test "each stroke of a drawing is written as it would be alone" (page: Page, zoom: Zoom) {
+test "each stroke of a drawing is written as it would be alone" (page: Scribbles, zoom: Zoom) {
   strokes = page.map(jots => scribbled(jots, zoom.cell_size))
   entries = List.filled_by(strokes.size, k => {
     refit = Refit(strokes[k], 1.0)

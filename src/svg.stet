@@ -2,16 +2,24 @@
 import codec
 import json
 import ./drawn { DrawnStroke }
+import ./page { Page }
 import ./view_box
 
 const markup = ascii_set(`&<>"`)
 
-pub fn document(strokes: [DrawnStroke], width: F64) -> Text {
-  box = view_box.around(strokes, width)
+pub fn document(strokes: [DrawnStroke], width: F64, page: Page? = none) -> Text {
+  box = match page {
+    some(given) => view_box.for_page(given, strokes, width)
+    none => view_box.around(strokes, width)
+  }
+
+  // The size is the box's and not the page's, so that a unit is a pixel even if an edge was moved.
+  size = attribute("width", number(box.x.size)) + attribute("height", number(box.y.size))
   bounds = [box.x.start, box.y.start, box.x.size, box.y.size].map(number).join(" ")
 
   // Round ends and joins keep the ink within half the width of the curve, and make a dot show.
   var text = `<svg xmlns="http://www.w3.org/2000/svg"`
+    + (if page is none { "" } else { size })
     + attribute("viewBox", bounds)
     + ` fill="none" stroke="black"`
     + attribute("stroke-width", number(width))
