@@ -83,6 +83,11 @@ fn main() -> u8 {
     return report_error(2, "the width {problem}")
   }
 
+  if options.page?.find_stray(strokes) is some((k, i)) {
+    place = if strokes[k].name is some(name) { " of stroke {quoted(name)}" } else { "" }
+    return report_error(2, "sample {i + 1}{place} is off the page")
+  }
+
   drawing = fit_each(strokes, options.tolerance, options.pressure_tolerance)
   io.write_stdout(output.curves(drawing, options.format())) catch e {
     return report_error(3, "the output is incomplete: {e}")

@@ -446,3 +446,45 @@ test "a page is refused without --svg" with scenarios {
       == refusal("--width and --page need --svg (see --help)")
   })
 }
+
+test "the first sample that's off the page is named, counting repeats" with scenarios {
+  (rows, sample) = each(
+    (
+      "stroke,x,y\na,700,100\na,730,100\nb,100,500\nb,100,500\nb,100,700\nb,900,700\nc,-50,100\n",
+      `3 of stroke "b"`,
+    ),
+    ("x,y\n100,100\n100,-50\n", "2"),
+    ("stroke,x,y\n" + `"a""b\",-1,0`, `1 of stroke "a\"b\\"`),
+    ("x,y\n" + "1,1\n".repeat(1200) + "801,1\n", "1201"),
+  )
+
+  with_tool(() => {
+    expect run_command("--svg --page 800x600", input: rows)
+      == refusal("sample {sample} is off the page")
+  })
+}
+
+test "each edge is on the page, and the next number past it is off" with scenarios {
+  (on, off) = each(
+    ("0,300", "-5e-324,300"),
+    ("400,-0.0", "400,-5e-324"),
+    ("800,600", "800.0000000000001,600"),
+    ("800,600", "800,600.0000000000001"),
+  )
+
+  with_tool(() => {
+    expect run_command("--svg --page 800x600", input: "x,y\n{on}\n").exit_code == 0
+    expect run_command("--svg --page 800x600", input: "x,y\n{on}\n{off}\n")
+      == refusal("sample 2 is off the page")
+  })
+}
+
+test "a distance that's too fine is reported in place of a sample off the page" with scenarios {
+  rows = "stroke,x,y\nnear,900,100\nfar,2e12,100\n"
+  with_tool(() => {
+    expect run_command("--svg --page 800x600", input: rows)
+      == refusal(`the tolerance 1 is too fine for stroke "far"`)
+    expect run_command("--svg --page 800x600 -t 3 --width 1", input: rows)
+      == refusal(`the width 1 is too fine for stroke "far"`)
+  })
+}

@@ -1,5 +1,5 @@
 // The artist's page, which runs from 0 to its width in x, and from 0 to its height in y.
-import ./stroke { Tolerance }
+import ./stroke { Stroke, Tolerance }
 
 pub data Page { width: Tolerance, height: Tolerance }
 
@@ -17,3 +17,15 @@ pub Page is FromText {
 }
 
 fn read_side(text: Str) -> Tolerance? { Tolerance.of(try text.to_float()) }
+
+// Returns the index of the first stroke that leaves the page, and of its first sample that's off.
+pub fn Page.find_stray(self, strokes: [Stroke]) -> (Size, Size)? {
+  for k, stroke in strokes {
+    for i, sample in stroke.samples {
+      point = sample.point
+      if point.x < 0.0 or point.x > @width or point.y < 0.0 or point.y > @height { return (k, i) }
+    }
+  }
+
+  none
+}
