@@ -82,6 +82,18 @@ test "consecutive rows with one name are a stroke, unless the name was used befo
   expect row == labels.size
 }
 
+// These are the 25 characters that Unicode calls White_Space.
+test "all of Unicode's spaces are trimmed from a name" {
+  spaces = "\t\n\u{b}\u{c}\r \u{85}\u{a0}\u{1680}\u{2028}\u{2029}\u{202f}\u{205f}\u{3000}"
+    + "\u{2000}\u{2001}\u{2002}\u{2003}\u{2004}\u{2005}\u{2006}\u{2007}\u{2008}\u{2009}\u{200a}"
+
+  for space in spaces.chars {
+    expect parse("stroke,x,y\n\"{space}a{space}\",0,0")[0].name == "a"
+  }
+
+  expect parse("stroke,x,y\n\u{200b}a\u{feff},0,0")[0].name == "\u{200b}a\u{feff}"
+}
+
 test "a blank name is refused" {
   cell = each("", " ", `""`, "\t", "\u{a0}\u{3000}")
   expect problem("stroke,x,y\na,0,0\n\n{cell},1,1") == "line 4: a stroke's name can't be blank"
