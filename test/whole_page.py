@@ -47,6 +47,17 @@ def decode(text):
     return json.loads(text, parse_float=str, parse_int=str)
 
 
+def reach(path, axis):
+    """Yields where each handle is on an axis, and both sides of the ink all along the curve."""
+    values = [float(pair.strip("MC").split(",")[axis]) for pair in path.get("d").split()]
+    for k in range(0, len(values) - 1, 3):
+        a, b, c, d = values[k : k + 4]
+        yield from (b, c)
+        for t in (step / 32 for step in range(33)):
+            at = (1 - t) ** 3 * a + 3 * (1 - t) ** 2 * t * b + 3 * (1 - t) * t**2 * c + t**3 * d
+            yield from (at - WIDTH / 2, at + WIDTH / 2)
+
+
 strokes = page()
 rows = [(name, *row) for name, samples in strokes.items() for row in samples]
 text, report = run("stroke,x,y,pressure,pin", rows, OPTIONS)
@@ -86,8 +97,26 @@ for axis in (0, 1):
     margins = (min(values) - box[axis], box[axis] + box[axis + 2] - max(values))
     assert all(abs(margin - WIDTH) < 1e-9 for margin in margins), "the box has the wrong margin"
 
+# The first page touches a sample on every side, so each edge has to move. The second has room.
+low, high = ([pick(row[axis] for row in rows) for axis in (1, 2)] for pick in (min, max))
+for room in (0, 5000):
+    moved = [(name, x - low[0] + room, y - low[1] + room, *rest) for name, x, y, *rest in rows]
+    size = [high[axis] - low[axis] + 2 * room for axis in (0, 1)]
+    options, sheet = [*OPTIONS, "--svg", f"--width={WIDTH}"], f"--page={size[0]}x{size[1]}"
+    cropped, report = run("stroke,x,y,pressure,pin", moved, options)
+    text, page_report = run("stroke,x,y,pressure,pin", moved, [*options, sheet])
+    assert page_report == report and text.split("\n")[1:] == cropped.split("\n")[1:], "a path moved"
+
+    svg = ElementTree.fromstring(text)
+    assert svg.get("viewBox").split()[2:] == [svg.get("width"), svg.get("height")], "it's scaled"
+    box = [float(number) for number in svg.get("viewBox").split()]
+    assert (box == [0, 0, *size]) == (room > 0)
+    for axis in (0, 1):
+        needed = [0, size[axis], *(at for path in svg for at in reach(path, axis))]
+        assert box[axis] <= min(needed) and max(needed) <= box[axis] + box[axis + 2], "it's cut off"
+
 # These take a few seconds, and far longer one at a time. Any work that grew with the square of the
 # number of strokes would run out of time.
-for options in ([], ["--svg"]):
-    _, report = run("stroke,x,y", [(k, k, -k) for k in range(DOTS)], options)
+for options, way in (([], -1), (["--svg"], -1), (["--svg", f"--page={DOTS}x{DOTS}"], 1)):
+    _, report = run("stroke,x,y", [(k, k, way * k) for k in range(DOTS)], options)
     assert report[0] == f"strokes: {DOTS}"
