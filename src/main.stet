@@ -46,6 +46,19 @@ claim before output.curves(drawing, _) {
   }
 }
 
+// If the user gave a page, it's the one that's shown, and every sample is on it.
+claim before output.curves(_, format) {
+  any cli.read<Options>(_, _, _, _, _) returned options {
+    any read_strokes(_) returned strokes {
+      if options.page is some(page) {
+        page.has_all(strokes) and format is :svg(_, some(shown)) and shown == page
+      } else {
+        format is :json | :svg(_, none)
+      }
+    }
+  }
+}
+
 // They're what's written, and what the report is about.
 claim before io.write_stdout(bytes) {
   any output.curves(_, _) returned text { bytes == text.bytes }

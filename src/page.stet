@@ -1,5 +1,5 @@
 // The artist's page, which runs from 0 to its width in x, and from 0 to its height in y.
-import ./stroke { Stroke, Tolerance }
+import ./stroke { Sample, Stroke, Tolerance }
 
 pub data Page { width: Tolerance, height: Tolerance }
 
@@ -18,12 +18,29 @@ pub Page is FromText {
 
 fn read_side(text: Str) -> Tolerance? { Tolerance.of(try text.to_float()) }
 
+spec fn Page.has(self, sample: Sample) -> Bool {
+  0.0 <= sample.point.x <= @width and 0.0 <= sample.point.y <= @height
+}
+
+pub spec fn Page.has_all(self, strokes: [Stroke]) -> Bool {
+  every stroke in strokes {
+    every sample in stroke.samples { @has(sample) }
+  }
+}
+
 // Returns the index of the first stroke that leaves the page, and of its first sample that's off.
 pub fn Page.find_stray(self, strokes: [Stroke]) -> (Size, Size)? {
+  claim (result is none) == @has_all(strokes)
+  claim if result is some((k, i)) {
+    not @has(strokes[k].samples[i])
+      and @has_all(strokes[..k])
+      and every earlier in strokes[k].samples[..i] { @has(earlier) }
+  }
+
   for k, stroke in strokes {
     for i, sample in stroke.samples {
       point = sample.point
-      if point.x < 0.0 or point.x > @width or point.y < 0.0 or point.y > @height { return (k, i) }
+      if not (0.0 <= point.x <= @width and 0.0 <= point.y <= @height) { return (k, i) }
     }
   }
 
