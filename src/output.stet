@@ -11,7 +11,7 @@ import ./stroke { Samples, Tolerance }
 import ./svg
 import ./swing
 
-pub type Format = json | svg(width: F64, page: Page?)
+pub type Format = json | svg(width: svg.Width, page: Page?)
 
 data JsonDrawing is Json { strokes: List<DrawnStroke> }
 

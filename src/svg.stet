@@ -5,9 +5,11 @@ import ./drawn { DrawnStroke }
 import ./page { Page }
 import ./view_box
 
+pub type Width = F64 where it > 0.0
+
 const markup = ascii_set(`&<>"`)
 
-pub fn document(strokes: [DrawnStroke], width: F64, page: Page? = none) -> Text {
+pub fn document(strokes: [DrawnStroke], width: Width, page: Page? = none) -> Text {
   box = match page {
     some(given) => view_box.for_page(given, strokes, width)
     none => view_box.around(strokes, width)

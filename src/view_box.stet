@@ -1,4 +1,5 @@
 // The part of the plane that an SVG shows.
+import ./curve { Cubic }
 import ./drawn { DrawnStroke, cubic_of }
 import ./page { Page }
 
@@ -26,13 +27,110 @@ pub fn around(strokes: [DrawnStroke], width: F64) -> ViewBox {
 // Returns the page. But any edge that would cut off ink or a handle is where it would be with no
 // page, since a sample may be right on the edge, and a handle may be past it.
 pub fn for_page(page: Page, strokes: [DrawnStroke], width: F64) -> ViewBox {
+  require width > 0.0
+
+  claim result.x.has(0.0)
+    and result.x.has(page.width)
+    and result.y.has(0.0)
+    and result.y.has(page.height)
+  claim result.shows_all(strokes, width)
+  claim if box_of(page).shows_all(strokes, width) { result == box_of(page) }
+
   curves = strokes.flat_map(stroke => stroke.pieces.map(cubic_of))
+  box = for_curves(page, curves, width)
+  prove every stroke in strokes {
+    every piece in stroke.pieces {
+      any curve in curves { identical(curve, cubic_of(piece)) }
+    }
+  }
+
+  prove every curve in curves {
+    any stroke in strokes {
+      any piece in stroke.pieces { identical(curve, cubic_of(piece)) }
+    }
+  }
+
+  box
+}
+
+fn for_curves(page: Page, curves: [Cubic], width: F64) -> ViewBox {
+  require width > 0.0
+
+  claim result.x.has(0.0)
+    and result.x.has(page.width)
+    and result.y.has(0.0)
+    and result.y.has(page.height)
+  claim every curve in curves { result.shows(curve, width) }
+  claim if every curve in curves { box_of(page).shows(curve, width) } { result == box_of(page) }
+
   handles = curves.flat_map(curve => [curve.start_handle, curve.end_handle])
   inked = curves.flat_map(curve => curve.extremes())
-  ViewBox {
+  box = ViewBox {
     x: page_extent(page.width, handles.map(point => point.x), inked.map(point => point.x), width),
     y: page_extent(page.height, handles.map(point => point.y), inked.map(point => point.y), width),
   }
+
+  prove every point in handles { box.x.has(point.x) and box.y.has(point.y) }
+  prove every point in inked {
+    box.x.has_ink(point.x, width) and box.y.has_ink(point.y, width)
+  }
+
+  prove every curve in curves {
+    any point in handles { identical(point, curve.start_handle) }
+  }
+
+  prove every curve in curves {
+    any point in handles { identical(point, curve.end_handle) }
+  }
+
+  prove every curve in curves {
+    every extreme in curve.extremes() {
+      any point in inked { identical(point, extreme) }
+    }
+  }
+
+  prove every point in handles {
+    any curve in curves {
+      identical(point, curve.start_handle) or identical(point, curve.end_handle)
+    }
+  }
+
+  prove every point in inked {
+    any curve in curves {
+      any extreme in curve.extremes() { identical(point, extreme) }
+    }
+  }
+
+  box
+}
+
+spec fn ViewBox.shows_all(self, strokes: [DrawnStroke], width: F64) -> Bool {
+  every stroke in strokes {
+    every piece in stroke.pieces { @shows(cubic_of(piece), width) }
+  }
+}
+
+spec fn box_of(page: Page) -> ViewBox {
+  ViewBox {
+    x: Extent { start: 0.0, size: page.width },
+    y: Extent { start: 0.0, size: page.height },
+  }
+}
+
+spec fn ViewBox.shows(self, curve: Cubic, width: F64) -> Bool {
+  @x.has(curve.start_handle.x)
+    and @y.has(curve.start_handle.y)
+    and @x.has(curve.end_handle.x)
+    and @y.has(curve.end_handle.y)
+    and every point in curve.extremes() {
+      @x.has_ink(point.x, width) and @y.has_ink(point.y, width)
+    }
+}
+
+spec fn Extent.has(self, at: F64) -> Bool { @start <= at <= @start + @size }
+
+spec fn Extent.has_ink(self, at: F64, width: F64) -> Bool {
+  @has(at - width / 2.0) and @has(at + width / 2.0)
 }
 
 // Whether a dot of ink fits here. The comparisons are strict, so they're true before rounding too.
@@ -60,6 +158,20 @@ fn extent(coordinates: [F64], width: F64) -> Extent {
 }
 
 fn page_extent(size: F64, handles: [F64], inked: [F64], width: F64) -> Extent {
+  require size > 0.0, width > 0.0
+
+  claim result.has(0.0) and result.has(size)
+  claim every at in handles { result.has(at) }
+  claim every at in inked { result.has_ink(at, width) }
+  claim {
+    page = Extent { start: 0.0, size }
+    if (every at in handles { page.has(at) }) and (every at in inked { page.has_ink(at, width) }) {
+      result == page
+    } else {
+      true
+    }
+  }
+
   spills_below = handles.any(at => at < 0.0) or inked.any(at => at - width / 2.0 < 0.0)
   spills_above = handles.any(at => at > size) or inked.any(at => at + width / 2.0 > size)
 
