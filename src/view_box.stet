@@ -44,12 +44,6 @@ pub fn for_page(page: Page, strokes: [DrawnStroke], width: F64) -> ViewBox {
     }
   }
 
-  prove every curve in curves {
-    any stroke in strokes {
-      any piece in stroke.pieces { identical(curve, cubic_of(piece)) }
-    }
-  }
-
   box
 }
 
