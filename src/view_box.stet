@@ -29,34 +29,15 @@ pub fn around(strokes: [DrawnStroke], width: F64) -> ViewBox {
 pub fn for_page(page: Page, strokes: [DrawnStroke], width: F64) -> ViewBox {
   require width > 0.0
 
-  claim result.x.has(0.0)
-    and result.x.has(page.width)
-    and result.y.has(0.0)
-    and result.y.has(page.height)
+  // Nothing is cut off, whether it's the page, a handle or ink.
+  claim result.x.has(0.0) and result.x.has(page.width)
+  claim result.y.has(0.0) and result.y.has(page.height)
   claim result.shows_all(strokes, width)
+
+  // A drawing that fits gets exactly its page.
   claim if box_of(page).shows_all(strokes, width) { result == box_of(page) }
 
   curves = strokes.flat_map(stroke => stroke.pieces.map(cubic_of))
-  box = for_curves(page, curves, width)
-  prove every stroke in strokes {
-    every piece in stroke.pieces {
-      any curve in curves { identical(curve, cubic_of(piece)) }
-    }
-  }
-
-  box
-}
-
-fn for_curves(page: Page, curves: [Cubic], width: F64) -> ViewBox {
-  require width > 0.0
-
-  claim result.x.has(0.0)
-    and result.x.has(page.width)
-    and result.y.has(0.0)
-    and result.y.has(page.height)
-  claim every curve in curves { result.shows(curve, width) }
-  claim if every curve in curves { box_of(page).shows(curve, width) } { result == box_of(page) }
-
   handles = curves.flat_map(curve => [curve.start_handle, curve.end_handle])
   inked = curves.flat_map(curve => curve.extremes())
   box = ViewBox {
@@ -81,6 +62,17 @@ fn for_curves(page: Page, curves: [Cubic], width: F64) -> ViewBox {
     every extreme in curve.extremes() {
       any point in inked { identical(point, extreme) }
     }
+  }
+
+  prove every curve in curves { box.shows(curve, width) }
+  prove every stroke in strokes {
+    every piece in stroke.pieces {
+      any curve in curves { identical(curve, cubic_of(piece)) }
+    }
+  }
+
+  prove if box_of(page).shows_all(strokes, width) {
+    every curve in curves { box_of(page).shows(curve, width) }
   }
 
   prove every point in handles {
