@@ -26,6 +26,7 @@ It reads CSV, from a file or standard input. The columns are `x` and `y`, and op
 | `-p`, `--pressure-tolerance` | How far the pressure may be from a sample's | 0.02 |
 | `--svg` | Write SVG in place of JSON | |
 | `--width` | How wide the SVG's line is, in the stroke's units | Twice the tolerance |
+| `--page` | The page that the SVG shows, as in `800x600`, in the stroke's units | Just the strokes |
 
 The report goes to standard error, and the curves to standard output:
 
@@ -57,9 +58,10 @@ if the curve fails one of the checks below. A tolerance that's less than 1e-12 t
 coordinate, ignoring signs, is refused as too fine, with 2.
 
 ### Drawings
-A `stroke` column makes the input a drawing, and names each row's stroke. Names are trimmed, and
-then compared exactly. Consecutive rows with one name are one stroke. A name is refused if it's blank,
-comes back after another, or has a control character or any other that XML can't hold.
+A `stroke` column makes the input a drawing, and names each row's stroke. Names are trimmed of all of
+Unicode's spaces, and then compared exactly. Consecutive rows with one name are one stroke. A name is
+refused if it's blank, comes back after another, or has a control character or any other that XML
+can't hold.
 
 Each stroke is fitted as if it were alone. If any would be refused alone, or there are none, it exits
 with 2 and writes no curves. The JSON is `{"strokes":[...]}`, even for one stroke, and each entry has
@@ -84,11 +86,31 @@ counts samples from 1 within it:
 - `data-corners` lists the joins that are marked as corners. Join 1 ends the first piece.
 - `data-pressure` lists the stops, as `at,pressure`. An SVG line has one width, so **pressure is
   carried but not shown.**
-- `viewBox` is the smallest box that holds every end, join and control point, grown by the width on
-  each side.
+- With no page, `viewBox` is the smallest box that holds every end, join and control point, grown by
+  the width on each side.
 
 At the default width, the ink covers every sample. A given width has a tolerance's limits, and can
 be too fine in the same way. Outside them, or without `--svg`, it's refused with 2.
+
+### Pages
+`--page` makes the SVG show the whole page, at one pixel to a unit, so that a page's drawings line up.
+The paths and the report are the same as without it.
+
+    $ printf 'x,y\n100,200\n130,200\n' | tmp/main --svg --page 800x600 2> /dev/null
+    <svg xmlns="http://www.w3.org/2000/svg" width="800" height="600" viewBox="0 0 800 600" fill="none" stroke="black" stroke-width="2" stroke-linecap="round" stroke-linejoin="round">
+    <path d="M100,200 C110,200 120,200 130,200" data-corners="" data-pressure="0,1 1,1"/>
+    </svg>
+
+The value is two numbers with a lowercase `x` between them, each within a tolerance's limits. Any
+other value, or `--page` without `--svg`, is refused with 2.
+
+The page runs from 0 to its width in x, and from 0 to its height in y, both ends included. If a sample
+is off it, the program exits with 2, writes no curves, and names the first, as in `sample 3 of stroke
+"b" is off the page`. A tolerance or a width that's too fine is reported in its place.
+
+**The SVG is larger than the page if ink or a handle would be cut off,** as where a sample is right on
+the edge. Each edge that's crossed goes where it would be with no page, and `width` and `height` grow
+to match. So a dot at 0,300 on that page gives `width="802" height="600" viewBox="-2 0 802 600"`.
 
 ## How it works
 legacy/ has the old module, which runs in a sandbox. src/corners.stet finds the corners. Between
@@ -117,8 +139,11 @@ gives them.
 - Each join is smooth, unless it's at a pinned position or a kept corner, or the whole curve is the
   old fit. Each kept corner is a join.
 
-The SVG's box is checked on every run too, and is widened until it passes. It's proved that the box
-that's found has more than half the line's width to spare around every end, join and control point.
+The SVG's box is checked on every run too, and is widened until it passes. It's proved that with no
+page, the box that's found has more than half the line's width to spare around every end, join and
+control point. With a page, it's proved that the box holds the whole page, every control point, and
+half the line's width around each point where a piece was found to end or turn back. If those all fit
+on the page, the box is exactly the page. Finding where a piece turns back is only tested.
 
 These are proved outright, for any run that finishes:
 - Each stroke that was read gets one curve, in order and under its own name. The curve is checked
@@ -132,6 +157,8 @@ These are proved outright, for any run that finishes:
 - Whether it's for JSON or SVG, the writer is given every stroke, with exactly its name, its fit's
   curves and its track's stops, and with every join that isn't smooth marked as a corner. The proof
   stops there, short of turning them into text.
+- With a page, curves are written only if every sample is on it. The search for a sample that's off
+  the page finds the first, and finds none if there's none. The message is only tested.
 - The curves that are written and the report are made from the same fits and tracks.
 
 ## What's only tested
@@ -152,6 +179,8 @@ These are proved outright, for any run that finishes:
 - That the SVG is well formed and has just what the JSON has, and that its box is the one that was
   found, and no larger than it should be. test/whole_page.py reads 2,000 strokes' SVG with an XML
   parser, and compares each stroke with the JSON, and with a run of its own.
-- Which rows make a stroke, and which names are refused.
+- That a page changes no path and no report, that `width` and `height` are the box's size, and that
+  where one edge has to move, the others stay.
+- Which rows make a stroke, how names are trimmed, and which are refused.
 - Reading the options and the CSV, and writing the JSON. test/long_stroke.py checks the written
   curves and the report of them for 30,000 samples, with none of the program's code.
