@@ -1,4 +1,3 @@
-import arrays
 import ./drawn { DrawnPiece }
 
 fn stroke_through(pieces: [[[F64; 2]; 4]]) -> DrawnStroke {
@@ -82,7 +81,9 @@ test "the box has all the ink and handles, and an edge moves only for them" (
   controls: [(u8, u8); 4],
   quarters: u8,
 ) {
-  points = arrays.map(controls, ((x, y)) => [F64(x) / 3.0 - 2.0, F64(y) / 4.0 - 2.0])
+  var points = [[0.0; 2]; 4]
+  for k, (x, y) in controls { points[k] = [F64(x) / 3.0 - 2.0, F64(y) / 4.0 - 2.0] }
+
   width = (F64(quarters % 32) + 1.0) / 4.0
   curve = cubic_of(DrawnPiece { points, ends_in_corner: false })
   walk = List.filled_by(501, step => curve.at(F64(step) / 500.0)).map(point => [point.x, point.y])
