@@ -139,17 +139,21 @@ gives them.
 - Each join is smooth, unless it's at a pinned position or a kept corner, or the whole curve is the
   old fit. Each kept corner is a join.
 
-The SVG's box is checked on every run too, and is widened until it passes. It's proved that with no
-page, the box that's found has more than half the line's width to spare around every end, join and
-control point. With a page, it's proved that the box holds the whole page, every control point, and
-half the line's width around each point where a piece was found to end or turn back. If those all fit
-on the page, the box is exactly the page. Finding where a piece turns back is only tested.
+The SVG's box is checked on every run too, and is widened until it passes. This much is proved of the
+box that's worked out:
+- With no page, it has more than half the line's width to spare around every end, join and control point.
+- With a page, it holds the whole page, every control point, and the ink at each piece's outermost
+  points. If those all fit on the page, it's exactly the page. Finding the outermost points, which are
+  where a piece ends or turns back, is only tested.
+
+It's only tested that the SVG has that box, and that it's worked out for the page and the width that
+you gave.
 
 These are proved outright, for any run that finishes:
 - Each stroke that was read gets one curve, in order and under its own name. The curve is checked
   against that stroke's samples alone, at the tolerance that was read from the options. The old module
   is asked for that same tolerance.
-- If a stroke's old fit passes the first three checks, its result has no more pieces than that.
+- A stroke never gets more pieces than a valid old fit, which is one that passes the first three checks.
 - Each corner that's kept is among those counted as detected.
 - The pressure stops are in order. Where the curve passes each sample, the track has that sample's
   pressure, to within the pressure tolerance that was read from the options. Every stop is one
@@ -157,8 +161,8 @@ These are proved outright, for any run that finishes:
 - Whether it's for JSON or SVG, the writer is given every stroke, with exactly its name, its fit's
   curves and its track's stops, and with every join that isn't smooth marked as a corner. The proof
   stops there, short of turning them into text.
-- With a page, curves are written only if every sample is on it. The search for a sample that's off
-  the page finds the first, and finds none if there's none. The message is only tested.
+- With a page, curves are written only if every sample is on it. If any are off it, the first is the
+  one that's found. The message that names it is only tested.
 - The curves that are written and the report are made from the same fits and tracks.
 
 ## What's only tested
@@ -176,9 +180,9 @@ These are proved outright, for any run that finishes:
   curves.
 - That a tolerance or a width is refused just if it's too fine.
 - That a stroke in a drawing gets the very same curves and pressure as it does alone.
-- That the SVG is well formed and has just what the JSON has, and that its box is the one that was
-  found, and no larger than it should be. test/whole_page.py reads 2,000 strokes' SVG with an XML
-  parser, and compares each stroke with the JSON, and with a run of its own.
+- That the SVG is well formed and has just what the JSON has, and that its box is no larger than it
+  should be. test/whole_page.py reads 2,000 strokes' SVG with an XML parser, and compares each stroke
+  with the JSON, and with a run of its own.
 - That a page changes no path and no report, that `width` and `height` are the box's size, and that
   where one edge has to move, the others stay.
 - Which rows make a stroke, how names are trimmed, and which are refused.
