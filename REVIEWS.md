@@ -56,3 +56,47 @@ README.md or NOTES.md allows each of these, but each could hurt an artist.
    do get a warning.
 4. **A smooth curve can get corners at ruled lines that nobody ruled.** The bug's circle gets 499, and
    the evenly spaced one gets none.
+
+## 2027-01-09, at e20f87e
+A second look, at what the review above left out. No new bug was found. The code hasn't changed, so
+that review's bug and questions still stand.
+
+### What was tried
+- Pressure, on 6,000 generated strokes with rests, pins and closed loops, at `-p` from 0 to 1 and `-t`
+  from 0.1 to 10. A separate script walked each curve, and met every sample in order, with its
+  pressure. It also compared the marked corners with the report's count, and, where no position comes
+  twice, measured the largest and mean errors.
+- Known answers. In 3,000 shaky polylines with turns of 60 to 179 degrees, each corner was found within
+  3 units and none was made up, but for one stroke that gave some up to the limit on pieces. 11,000
+  sparsely sampled lines, arcs and waves were compared with the true shape, and so were their old fits.
+- 40 shuffled drawings with some strokes twice, against each stroke alone, their SVG's pressure, and
+  the pieces that legacy/ gives when it's built by itself.
+- Time, with four running at once: 161 strokes of 2,000 samples at `-t` from 0.01 to 30 (at most 4 s),
+  3,000 flicks and ruled lines with short ends (at most 2.3 s), and strokes of up to two million
+  samples. A million of handwriting took 133 s. The slowest kind was a ruled line with a dense, short
+  end, at 9 to 15 s for each 1,000 samples, which is near README.md's worst.
+- Options spelled oddly or given twice, closed or full standard streams, and the program run through a
+  link, or without main.foreign.
+- This machine has no SVG renderer, so the SVG still hasn't been viewed in one.
+
+### For the owner to decide
+README.md or NOTES.md allows both of these.
+
+1. **A quick, nearly straight stroke can get a hitch or an S that the old fit didn't have,** with no
+   warning and no handle saved. (400,400) (393.56,395.23) (348.64,361.67) (227.97,268.89) (-1.76,81.11)
+   lies on a gentle arc, and the old fit keeps within 1.1 of it. The new fit leaves it by 12.5, with a
+   sharp jog at the fourth sample, and yet reports `largest error 0.0000`, against the old 0.1048.
+   This flick ends in a straight run, which comes out as a wide S:
+
+       (400,400) (399.14,401.61) (399.99,403.35) (400.29,406.98) (405.22,411.17) (409.97,427.5)
+       (429.69,460.21) (471.87,528.19) (512.45,597.14) (553.97,665.52)
+
+   It's rare. Of 6,000 sparse strokes, 13 were more than 5 off where the old fit was within 2, and
+   overall the new fit strayed less often than the old. When no piece is saved, should the curve that
+   keeps closer to the steps win?
+2. **A pen that trembles in place gets many pieces where one would do.** These 200 samples are all on
+   four neighboring pixels, so one piece through their middle is within 0.71 of each. They get 8
+   pieces, with 25 handles in a dot (the old fit has 72 pieces). 30,000 such samples got 2,082 pieces.
+
+       awk 'BEGIN { print "x,y"; s = 1; for (i = 0; i < 200; i++) { s = s*75 % 65537
+         print 100 + s%2 "," 100 + int(s/2)%2 } }' | tmp/main
