@@ -488,3 +488,48 @@ test "a distance that's too fine is reported in place of a sample off the page" 
       == refusal(`the width 1 is too fine for stroke "far"`)
   })
 }
+
+test "a quick stroke gets the old fit, which has no jog" with scenarios {
+  rows = "x,y\n400,400\n393.56,395.23\n348.64,361.67\n227.97,268.89\n-1.76,81.11\n"
+  with_tool(() => {
+    run = run_command("", input: rows)
+    expect run.exit_code == 0
+    expect run.stdout == smooth_json([
+      "[[400,400],[342.22156721516296,357.20448379135536],"
+        + "[283.88417268050586,313.65963552295295],[227.97,268.89]]",
+      "[[227.97,268.89],[150.76510828394373,207.07320656433575],"
+        + "[74.81666666666666,143.70333333333332],[-1.76,81.11]]",
+    ])
+
+    expect run.stderr.contains("new fit: 2 pieces, 7 handles, largest error 0.1048")
+  })
+}
+
+test "clicked lines in a row keep the search's curves" with scenarios {
+  with_tool(() => {
+    letter_w = run_command("", input: "x,y\n100,300\n200,100\n300,300\n400,100\n500,300\n")
+    expect letter_w.exit_code == 0 and letter_w.stderr.contains("handles saved: 0")
+    expect letter_w.stdout == smooth_json([
+      "[[100,300],[328.1506355898887,-249.3300142759349],"
+        + "[71.84936441011135,315.9966809426015],[300,300]]",
+      "[[300,300],[515.238975994644,284.9086143613129],"
+        + "[284.76102400535603,-218.24194769464634],[500,300]]",
+    ])
+
+    square = run_command("", input: "x,y\n100,100\n300,100\n300,300\n100,300\n100,100\n")
+    expect square.exit_code == 0 and square.stderr.contains("handles saved: 3")
+    expect square.stdout == smooth_json([
+      "[[100,100],[366.6666666666667,100],[300,33.333333333333314],[300,300]]",
+      "[[300,300],[300,366.6666666666667],[147.14045207910317,347.14045207910317],[100,300]]",
+      "[[100,300],[52.85954792089683,252.85954792089683],[100,166.66666666666669],[100,100]]",
+    ])
+  })
+}
+
+// The JSON of a lone stroke with no corner, at full pressure.
+fn smooth_json(pieces: [Text]) -> Text {
+  `{"pieces":[`
+    + pieces.map(points => `{"points":` + points + `,"ends_in_corner":false}`).join(",")
+    + `],"pressure":[{"at":0,"pressure":1},`
+    + "\{\"at\":{pieces.size},\"pressure\":1}]}\n"
+}
