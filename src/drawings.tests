@@ -44,6 +44,18 @@ pub fn flick(seed: Int) -> Samples {
   })
 }
 
+// A gentle arc that's drawn faster and faster, so its few samples get farther and farther apart.
+pub fn quick_arc(seed: Int) -> Samples {
+  var rng = random.new(seed)
+  (start, turn, length) = (tau * rng.float(), rng.float() - 0.5, 100.0 + 500.0 * rng.float())
+  haste = 1.0 + 2.5 * rng.float()
+  traced(rng.between(4, 9), 0.3 * rng.float(), seed, t => {
+    share = t.pow(haste)
+    angle = start + turn * share
+    vec2(angle.cos(), angle.sin()) * (length * share)
+  })
+}
+
 // On so small a grid, a generated stroke often rests, retraces itself and crosses itself.
 pub type Cell = Int where 0 <= it <= 7
 pub data Jot { x: Cell, y: Cell }

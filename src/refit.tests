@@ -4,8 +4,8 @@ import tasks
 import vectors { vec2 }
 import ./curve { Cubic }
 import ./drawings {
-  Scribble, Zoom, alone, bows, flick, is_ruled, is_smooth, letter_z, loops, polygon, scribbled,
-  stays_close, through, traced, with_jumps,
+  Scribble, Zoom, alone, bows, flick, is_ruled, is_smooth, letter_z, loops, polygon, quick_arc,
+  scribbled, stays_close, through, traced, with_jumps,
 }
 import ./drawn { DrawnStroke }
 import ./measure
@@ -463,4 +463,36 @@ test "the old fit is the result if only it keeps the ruled lines straight" {
   usual = search_within(refit.old_pieces.size, trail, 1.0, corners.detect(trail, 1.0))
   expect usual is some(bent) and not keeps_lines(samples, bent.pieces)
   expect refit.fit.pieces == refit.old_pieces and keeps_lines(samples, refit.fit.pieces)
+}
+
+fn walked_straying(samples: Samples, pieces: [Piece]) -> F64 {
+  bows(samples, pieces).max() else 0.0
+}
+
+// Within a tenth of the limit, either curve is right.
+test "the old fit replaces just a curve that gains nothing and strays farther by the tolerance" {
+  set_time_limit(120s)
+  var replaced = 0, kept = 0
+  for seed in 0..300 {
+    samples = if seed % 3 == 0 { pinned(quick_arc(seed), [u8(seed / 3)]) } else { quick_arc(seed) }
+    (refit, trail) = (Refit(samples, 1.0), Trail(samples))
+    old_pieces = refit.old_pieces
+    found = search_within(old_pieces.size, trail, 1.0, corners.detect(trail, 1.0)) else continue
+    if not keeps_lines(samples, found.pieces) { continue }
+
+    gains = found.pieces.size < old_pieces.size or found.kept > 0
+    old_is_warned = not keeps_lines(samples, old_pieces)
+      or old_pieces.any(piece => swing.strays(samples, 1.0, piece))
+
+    farther = walked_straying(samples, found.pieces) - walked_straying(samples, old_pieces)
+    if gains or old_is_warned or farther < 0.9 {
+      kept += 1
+      expect refit.fit.pieces == found.pieces
+    } else if farther > 1.1 {
+      replaced += 1
+      expect refit.fit.pieces == old_pieces and not has_warning(refit)
+    }
+  }
+
+  expect replaced >= 10 and kept >= 100
 }
