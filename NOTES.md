@@ -29,7 +29,8 @@
 - An old fit is valid if it keeps rules 1 to 3, even if it swings wide or bends a ruled line.
 - A detected corner gives way to rule 4. A pinned corner never does.
 - Pressure never adds a piece. Its stops are reported, but aren't counted as handles.
-- A step that isn't a ruled line may bow as far as it can without swinging wide.
+- A step that isn't a ruled line may bow as far as it can without swinging wide, unless the old fit
+  is written for straying less. That's decided for the whole stroke, and not between pins.
 - A handle is anything that an artist can drag: each end, each join, and two control points a piece.
 - A sample's reported error is its distance from the nearest point of the piece that stands for it.
 - Errors are reported to four places, and one more for each factor of ten that the tolerance is

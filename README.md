@@ -53,6 +53,11 @@ The report ends with a line for each step where the curve may do that, or may le
 
 Samples count from 1, repeats included, and the exit code is still 0.
 
+A curve's **straying** is the farthest that it gets from the step that it's passing, measured to a
+tenth of the tolerance. If the new curve saves no piece, keeps no detected corner, and strays farther
+than a valid old fit by more than the tolerance, the old fit is written. But it isn't if it has a kink
+away from a pin, or would get a warning. Other sparse strokes can still stray, with no warning.
+
 It exits with 2 for a bad option or stroke, with 3 if the curves couldn't be written, and with 101
 if the curve fails one of the checks below. A tolerance that's less than 1e-12 times the largest
 coordinate, ignoring signs, is refused as too fine, with 2.
@@ -175,6 +180,7 @@ These are proved outright, for any run that finishes:
 - Which steps are ruled lines, and that each is straight or is named in a warning. That pinning the
   two samples makes it straight.
 - That the search's curves don't swing wide between samples, and nor does a flick's finished curve.
+- How far a curve strays, and when the old fit is written for straying less.
 - That the route is the shortest on offer, and that a stroke's units make no difference.
 - Everything in the report, including its warnings. Its errors are compared with a walk along the
   curves.

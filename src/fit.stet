@@ -99,12 +99,16 @@ pub fn Fit.ends_in_corner(self, index: Size) -> Bool {
   is_corner(@samples, @corners, next.first) or not is_smooth_join(@pieces[index].curve, next.curve)
 }
 
-fn has_right_joins(samples: [Sample], pieces: [Piece], corners: Set<Size>, may_kink: Bool) -> Bool {
-  are_joins(corners, pieces) and every k in 1..pieces.size {
-    may_kink
-      or is_smooth_join(pieces[k - 1].curve, pieces[k].curve)
-      or is_corner(samples, corners, pieces[k].first)
+// Whether the pieces turn at a join that's neither pinned nor one of these corners.
+pub fn has_kink(samples: [Sample], pieces: [Piece], corners: Set<Size> = Set()) -> Bool {
+  any k in 1..pieces.size {
+    not is_smooth_join(pieces[k - 1].curve, pieces[k].curve)
+      and not is_corner(samples, corners, pieces[k].first)
   }
+}
+
+fn has_right_joins(samples: [Sample], pieces: [Piece], corners: Set<Size>, may_kink: Bool) -> Bool {
+  are_joins(corners, pieces) and (may_kink or not has_kink(samples, pieces, corners))
 }
 
 fn are_joins(corners: Set<Size>, pieces: [Piece]) -> Bool {

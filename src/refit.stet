@@ -1,7 +1,7 @@
 // Fits a stroke both ways, and settles on the finished curve.
 import ./corners
 import ./curve { Piece }
-import ./fit { Fit, is_valid }
+import ./fit { Fit, has_kink, is_valid }
 import ./fitter { Fitter }
 import ./ruled
 import ./search { Effort }
@@ -53,6 +53,10 @@ pub fn Refit.new(samples: Samples, tolerance: Tolerance) -> Refit {
     proposal = search_within(budget, trail, tolerance, corner_spots, lines)
       else unless_stray(samples, tolerance, old_pieces)
       else proposal
+  }
+
+  if budget is not none and is_old_better(samples, tolerance, old_pieces, proposal) {
+    proposal = Proposal { pieces: old_pieces, kept: 0 }
   }
 
   turns = corner_spots.map(spot => trail.first_sample(spot))
@@ -136,9 +140,30 @@ fn last_resort(
 
 // Settles for a valid old fit, unless it bends a ruled line or swings wide.
 fn unless_stray(samples: Samples, tolerance: Tolerance, old_pieces: [Piece]) -> Proposal? {
-  if bends_a_line(samples, tolerance, old_pieces) { return none }
-  if old_pieces.any(piece => swing.strays(samples, tolerance, piece)) { return none }
+  if gets_a_warning(samples, tolerance, old_pieces) { return none }
   Proposal { pieces: old_pieces, kept: 0 }
+}
+
+// Whether a proposal gains nothing on a sound old fit, and strays farther by more than the
+// tolerance. Straying can't be measured to a tolerance that's too fine.
+fn is_old_better(
+  samples: Samples,
+  tolerance: Tolerance,
+  old_pieces: [Piece],
+  proposal: Proposal,
+) -> Bool {
+  if proposal.pieces.size < old_pieces.size or proposal.pieces == old_pieces { return false }
+  if proposal.kept > 0 or not proposal.line_corners.is_empty() { return false }
+  if has_kink(samples, old_pieces) or stroke.is_too_fine(samples, tolerance) { return false }
+  if gets_a_warning(samples, tolerance, old_pieces) { return false }
+
+  swing.straying(samples, tolerance, proposal.pieces)
+    > swing.straying(samples, tolerance, old_pieces) + tolerance
+}
+
+fn gets_a_warning(samples: Samples, tolerance: Tolerance, pieces: [Piece]) -> Bool {
+  bends_a_line(samples, tolerance, pieces)
+    or pieces.any(piece => swing.strays(samples, tolerance, piece))
 }
 
 fn bends_a_line(samples: Samples, tolerance: Tolerance, pieces: [Piece]) -> Bool {

@@ -473,8 +473,13 @@ fn walked_straying(samples: Samples, pieces: [Piece]) -> F64 {
 test "the old fit replaces just a curve that gains nothing and strays farther by the tolerance" {
   set_time_limit(120s)
   var replaced = 0, kept = 0
-  for seed in 0..300 {
-    samples = if seed % 3 == 0 { pinned(quick_arc(seed), [u8(seed / 3)]) } else { quick_arc(seed) }
+  for seed in 0..1000 {
+    samples = if seed % 3 == 0 {
+      pinned(quick_arc(seed), [u8.wrap(seed / 3)])
+    } else {
+      quick_arc(seed)
+    }
+
     (refit, trail) = (Refit(samples, 1.0), Trail(samples))
     old_pieces = refit.old_pieces
     found = search_within(old_pieces.size, trail, 1.0, corners.detect(trail, 1.0)) else continue
@@ -495,4 +500,17 @@ test "the old fit replaces just a curve that gains nothing and strays farther by
   }
 
   expect replaced >= 10 and kept >= 100
+}
+
+test "an old fit with a kink away from a pin doesn't replace a curve that strays" {
+  samples =
+    through([(400.0, 400.0), (393.56, 395.23), (348.64, 361.67), (227.97, 268.89), (-1.76, 81.11)])
+
+  var kinked = fitter.old_pieces(samples, 1.0)
+  kinked[1].curve.start_handle.y += 0.5
+  Fitter.fit_stroke.answer_next(kinked)
+
+  refit = Refit(samples, 1.0)
+  expect refit.is_old_valid() and refit.fit.pieces.size == 2 and not refit.fit.ends_in_corner(0)
+  expect walked_straying(samples, refit.fit.pieces) > walked_straying(samples, kinked) + 10.0
 }

@@ -1,5 +1,5 @@
 // A curve can pass every sample and still swing wide or loop between them.
-import ./curve { Piece }
+import ./curve { Cubic, Piece }
 import ./stroke { Point, Sample }
 
 // Whether a piece may swing wide anywhere. It has to have a place for each of its samples.
@@ -18,6 +18,35 @@ pub fn is_wide(samples: [Sample], tolerance: F64, piece: Piece, at: Int) -> Bool
   leeway = tolerance + (to - from).length() / 2.0
   distance_to_segment(stretch.start_handle, from, to) > leeway
     or distance_to_segment(stretch.end_handle, from, to) > leeway
+}
+
+// Returns the farthest that the pieces get from the step that they're passing, or at most a tenth
+// of the tolerance less. That has to be well above their coordinates' rounding.
+pub fn straying(samples: [Sample], tolerance: F64, pieces: [Piece]) -> F64 {
+  var found = 0.0
+  for piece in pieces {
+    for at in piece.first..piece.last {
+      (from, to) = (samples[at].point, samples[at + 1].point)
+      found = farthest(piece.stretch(at), from, to, found, tolerance / 10.0)
+    }
+  }
+
+  found
+}
+
+// Returns how far a curve gets from a step, if that's more than `known`. It halves the curve until
+// its handles show that it gets no more than `precision` farther.
+fn farthest(curve: Cubic, from: Point, to: Point, known: F64, precision: F64) -> F64 {
+  var found = known
+  for end in [curve.start, curve.end] { found = max(found, distance_to_segment(end, from, to)) }
+
+  handles = [curve.start_handle, curve.end_handle]
+  if handles.any(handle => distance_to_segment(handle, from, to) > found + precision) {
+    found = farthest(curve.part(0.0, 0.5), from, to, found, precision)
+    found = farthest(curve.part(0.5, 1.0), from, to, found, precision)
+  }
+
+  found
 }
 
 pub fn distance_to_segment(point: Point, from: Point, to: Point) -> F64 {

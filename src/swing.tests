@@ -1,0 +1,22 @@
+import vectors { vec2 }
+import ./drawings { bows, through }
+
+test "straying is what a walk along the curve finds, to a tenth of the tolerance" (
+  handles: [(i8, i8); 2],
+  middle: (i8, i8),
+) {
+  curve = Cubic {
+    start: vec2(0.0, 0.0),
+    start_handle: vec2(F64(handles[0].0), F64(handles[0].1)),
+    end_handle: vec2(F64(handles[1].0), F64(handles[1].1)),
+    end: vec2(60.0, 0.0),
+  }
+
+  samples = through([(0.0, 0.0), (F64(middle.0), F64(middle.1)), (60.0, 0.0)])
+  pieces = [Piece { first: 0, last: 2, curve, places: [0.0, 0.3, 1.0] }]
+  walked = bows(samples, pieces).max() else panic("there are two steps")
+  tolerance = each(1e-9, 1.0, 30.0)
+
+  // The walk may step over the very tip.
+  expect walked - tolerance / 10.0 - 1e-12 <= straying(samples, tolerance, pieces) <= walked + 0.02
+}
