@@ -140,6 +140,24 @@ pub fn with_jumps(seed: Int) -> Samples {
   samples
 }
 
+// The pen's samples come in close bursts, with a ruled line from each to the next. Its path may be
+// straight, bend steadily, or wander.
+pub fn in_bursts(seed: Int, count: Size) -> Samples {
+  var rng = random.new(seed)
+  var point = vec2(0.0, 0.0), angle = tau * rng.float()
+  (burst, jump) = ([2, 2, 3, 5][rng.below(4)], 21.0 + 20.0 * rng.float())
+  (bend, wander) = [(0.0, 0.03), (0.08, 0.0), (0.2, 0.0), (0.0, 0.5)][seed % 4]
+
+  var samples = List<Sample>()
+  for i in 1..=count {
+    samples.push(Sample { point })
+    if i % burst == 0 { angle += bend + wander * (rng.float() - 0.5) }
+    point += vec2(angle.cos(), angle.sin()) * if i % burst == 0 { jump } else { 1.0 }
+  }
+
+  samples
+}
+
 // A slow model of the rule for a ruled line, for the step from this sample to the next.
 pub fn is_ruled(samples: Samples, tolerance: F64, at: Size) -> Bool {
   (from, to) = (samples[at].point, samples[at + 1].point)

@@ -4,8 +4,8 @@ import tasks
 import vectors { vec2 }
 import ./curve { Cubic }
 import ./drawings {
-  Scribble, Zoom, alone, bows, flick, is_ruled, is_smooth, letter_z, loops, polygon, quick_arc,
-  scribbled, stays_close, through, traced, with_jumps,
+  Scribble, Zoom, alone, bows, flick, in_bursts, is_ruled, is_smooth, letter_z, loops, polygon,
+  quick_arc, scribbled, stays_close, through, traced, with_jumps,
 }
 import ./drawn { DrawnStroke }
 import ./measure
@@ -537,5 +537,13 @@ test "a hook after a run of close pairs is quick, straight and four pieces" with
 
   refit = Refit(samples, 1.0)
   expect refit.fit.pieces.size <= 4 and keeps_lines(samples, refit.fit.pieces)
+  expect Fitter.work <= work_per_sample * samples.size
+}
+
+test "any stroke with many ruled lines is quick and straight" with Fitter = Meter {} {
+  set_time_limit(120s)
+  samples = in_bursts(each(0..8), 120)
+  refit = Refit(samples, 1.0)
+  expect keeps_lines(samples, refit.fit.pieces) and not has_warning(refit)
   expect Fitter.work <= work_per_sample * samples.size
 }
