@@ -29,7 +29,10 @@ pub fn shortest(offers: [Offer], connect: fn(Join, Join) -> Leg?) -> List<Leg>? 
     arrival: Arrival? = if offer.join.at == first.join.at {
       Arrival { pieces: 0, misfit: 0.0, via: none }
     } else {
-      best_arrival(offers, arrivals, offer, connect)
+      // Where a route may turn, only the best way to any of the sample's offers matters.
+      has_rival = offer.may_turn and offers[index - 1].join.at == offer.join.at
+      rival = if has_rival { arrivals[index - 1] } else { none }
+      best_arrival(offers, arrivals, offer, rival, connect)
     }
 
     arrivals.push(arrival)
@@ -52,9 +55,10 @@ fn best_arrival(
   offers: [Offer],
   arrivals: [Arrival?],
   target: Offer,
+  rival: Arrival?,
   connect: fn(Join, Join) -> Leg?,
 ) -> Arrival? {
-  var best: Arrival? = none
+  var best = rival
   for (source, (pieces, misfit)) in reached(offers, arrivals, target.earliest, target.join.at) {
     // Fitting is the costly part, and from here on even a perfect leg wouldn't be better.
     if best is some(found) and found.cost() <= (pieces + 1, misfit) { break }

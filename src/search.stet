@@ -115,12 +115,18 @@ fn Search.offers(self, legs: [Leg]) -> List<Offer> {
       joins += @variations(next.from, next) + @corner_joins(leg.to.at)
     }
 
-    for join in joins.sorted_by(offered => offered.at) {
+    for join in distinct(joins).sorted_by(offered => offered.at) {
       offers.push(Offer { join, earliest, may_turn: @is_line_end(join.at) })
     }
   }
 
   offers
+}
+
+fn distinct(joins: [Join]) -> List<Join> {
+  var found = List<Join>()
+  for join in joins { found.push_unique(join) }
+  found
 }
 
 // Offers evenly spaced spots, each with the trail's direction and with the piece's smoother one.
