@@ -47,6 +47,9 @@
   only if the curve turns there and it isn't pinned, and then only once.
 - Detected corners are given up to make room for straight ruled lines. If that isn't enough, the old
   fit is the result if it strays nowhere. The slower search isn't tried for them.
+- If more than 16 ruled lines would share a piece with an earlier one, they're straightened by a lighter
+  search, which may take a few more pieces. If it takes too many, the usual search is tried too, but
+  only on a stroke of at most 250 positions.
 - If one of a stroke's ruled lines can't be straightened, none is, and each that's bent gets a warning.
 - An old fit that swings wide isn't chosen for keeping the ruled lines straight, since it may be far
   off the canvas. The lines stay bent, with warnings.

@@ -41,9 +41,10 @@ moving.
 A step joins two consecutive samples at different positions. It's a **ruled line** if it's at least
 20 tolerances long, and at least 10 times as long as each step next to it. So several clicked lines
 in a row aren't recognized, and need pins. The curve stays within the tolerance of a ruled line, and
-either end may become a corner, however little it turns, which counts as detected and kept. But the
-limit of a valid old fit's pieces wins. If no such curve is found within it, the stroke is fitted as
-if none of its lines were ruled.
+either end may become a corner, however little it turns, which counts as detected and kept. So a step
+that only looks ruled, as where samples come in close pairs, may get corners too. But the limit of a
+valid old fit's pieces wins. If no such curve is found within it, the stroke is fitted as if none of
+its lines were ruled.
 
 The errors are about the samples. On a step that isn't ruled, the curve may bow by up to half the
 step's length, plus the tolerance. Rarely, only an old fit that swings wider has few enough pieces.
@@ -123,14 +124,15 @@ corners and pins, src/search.stet offers many joins and directions, asks the old
 one curve can connect, and takes the shortest route through them (src/route.stet). That's the fewest
 pieces among the joins offered, and not always the fewest possible. It takes no piece that swings
 wide between samples (src/swing.stet). If the result bends a ruled line (src/ruled.stet), it searches
-again, taking no piece that does, and letting the route turn at the lines' ends.
+again, taking no piece that does, and letting the route turn at the lines' ends. Where there are many
+lines to a piece, it offers only a few of their ends.
 
 On synthetic handwriting it saves 40% to 75% of the handles, though a simple, clean stroke may have
 none to save. It takes about 0.15 s for 1,000 samples, or 1 s if the pen only trembles in place. The
 slowest case found takes 9 s for 1,000, where it needs a thorough search to match the old fit.
-Straightening ruled lines takes two to four times as long as a stroke without them. A drawing takes
-no longer than its strokes do one at a time: about 105 s for 5,000 strokes of 100 samples, and 7 s and
-0.9 GB for a million dots.
+Straightening ruled lines takes two to four times as long as a stroke without them, or about 0.6 s for
+each 1,000 samples, however many lines there are. A drawing takes no longer than its strokes do one at
+a time: about 105 s for 5,000 strokes of 100 samples, and 7 s and 0.9 GB for a million dots.
 
 ## What's proved
 Nothing is proved about the C or the search. **These rules are checked on every run,** and it's
@@ -179,6 +181,7 @@ These are proved outright, for any run that finishes:
   other join is marked as one, but for a pin or an old fit's kink.
 - Which steps are ruled lines, and that each is straight or is named in a warning. That pinning the
   two samples makes it straight.
+- The time that many ruled lines take. test/many_lines.py fits a stroke with 50,000.
 - That the search's curves don't swing wide between samples, and nor does a flick's finished curve.
 - How far a curve strays, and when the old fit is written for straying less.
 - That the route is the shortest on offer, and that a stroke's units make no difference.

@@ -10,6 +10,9 @@ import ./stroke { Samples, Tolerance }
 import ./swing
 import ./trail { Trail }
 
+const many_lines = 16  // With more ruled lines than this sharing pieces, the usual search is slow.
+const few_spots = 250  // But on a trail this short, it still takes only a second or so.
+
 pub type Refit {
   pub readonly fit: Fit,
   pub readonly old_pieces: List<Piece>,
@@ -49,8 +52,7 @@ pub fn Refit.new(samples: Samples, tolerance: Tolerance) -> Refit {
   // A tolerance that's too fine, which the command refuses, would take rounding for a bend.
   if bends_a_line(samples, tolerance, proposal.pieces)
       and not stroke.is_too_fine(samples, tolerance) {
-    lines = ruled.lines(trail.spots, tolerance)
-    proposal = search_within(budget, trail, tolerance, corner_spots, lines)
+    proposal = straightened(budget, samples, trail, tolerance, corner_spots, proposal.pieces)
       else unless_stray(samples, tolerance, old_pieces)
       else proposal
   }
@@ -88,6 +90,38 @@ fn old_fit(samples: Samples, trail: Trail, tolerance: Tolerance) -> List<Piece> 
   })
 }
 
+// Searches for a curve that keeps to the ruled lines, in place of one that's bent.
+fn straightened(
+  budget: Int?,
+  samples: Samples,
+  trail: Trail,
+  tolerance: Tolerance,
+  detected: [Int],
+  bent: [Piece],
+) -> Proposal? {
+  claim if result is some(proposal) and budget is some(most) { proposal.pieces.size <= most }
+
+  lines = ruled.lines(trail.spots, tolerance)
+  if crowding(bent, ruled.lines(samples, tolerance)) > many_lines {
+    found = search_within(budget, trail, tolerance, detected, lines, :light)
+    if found is not none or trail.spots.size > few_spots { return found }
+  }
+
+  search_within(budget, trail, tolerance, detected, lines)
+}
+
+// Counts the ruled lines that share a piece with an earlier one.
+fn crowding(pieces: [Piece], starts: Set<Int>) -> Int {
+  pieces.sum(piece => {
+    var count = 0
+    for at in piece.first..piece.last {
+      if starts.has(at) { count += 1 }
+    }
+
+    max(count - 1, 0)
+  })
+}
+
 // Searches with every corner. If that takes more pieces than the budget, it gives up the bluntest
 // corners, twice as many each time, and then halves its way back to where one more is too many.
 // Returns none if giving up all of them isn't enough.
@@ -97,13 +131,14 @@ fn search_within(
   tolerance: Tolerance,
   detected: [Int],
   lines: Set<Int> = Set(),
+  effort: Effort = :usual,
 ) -> Proposal? {
   claim if result is some(proposal) and budget is some(most) { proposal.pieces.size <= most }
   claim if budget is none { result is not none }
 
   var best: Proposal? = none, kept = detected.size, too_many = detected.size + 1
   loop {
-    pieces = searched(trail, tolerance, detected[..kept], :usual, lines)
+    pieces = searched(trail, tolerance, detected[..kept], effort, lines)
     if budget is some(most) and pieces.size > most {
       too_many = kept
     } else {
@@ -116,7 +151,11 @@ fn search_within(
     } else {
       if kept == 0 { return none }
       given_up = detected.size - kept
-      kept = max(kept - max(given_up, 1), 0)
+
+      // A corner seldom costs more than a piece. By starting with one for each piece too many, a
+      // light search takes no more tries on a long stroke than on a short one.
+      least = if effort is :light and budget is some(most) { pieces.size - most } else { 1 }
+      kept = max(kept - max(given_up, least), 0)
     }
   }
 }

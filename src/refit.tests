@@ -10,7 +10,7 @@ import ./drawings {
 import ./drawn { DrawnStroke }
 import ./measure
 import ./output
-import ./stroke { Point }
+import ./stroke { Point, Sample }
 
 fn pinned(take samples: Samples, pins: [u8]) -> Samples {
   for pin in pins { samples[Int(pin) % samples.size].is_pinned = true }
@@ -546,4 +546,20 @@ test "any stroke with many ruled lines is quick and straight" with Fitter = Mete
   refit = Refit(samples, 1.0)
   expect keeps_lines(samples, refit.fit.pieces) and not has_warning(refit)
   expect Fitter.work <= work_per_sample * samples.size
+}
+
+// One piece is enough for this arc, but a light search doesn't find it.
+test "a short stroke's many ruled lines are straightened, even if it takes the usual search" {
+  set_time_limit(120s)
+  var point = vec2(0.0, 0.0), samples = List<Sample>()
+  for i in 0..100 {
+    samples.push(Sample { point })
+    angle = 0.01 * F64(i + 1)
+    point += vec2(angle.cos(), angle.sin()) * if i % 5 == 4 { 40.0 } else { 1.0 }
+  }
+
+  (refit, trail) = (Refit(samples, 1.0), Trail(samples))
+  lines = ruled.lines(trail.spots, 1.0)
+  expect search_within(refit.old_pieces.size, trail, 1.0, [], lines, :light) is none
+  expect keeps_lines(samples, refit.fit.pieces)
 }

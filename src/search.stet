@@ -19,10 +19,13 @@ const offers_per_piece = 6
 const pieces_per_merge = 3  // In one round, a new piece overlaps at most this many of the old.
 const heading_reach = 4.0   // In tolerances. It's long enough to see past a shaking hand.
 const nudge = 0.07          // In radians.
+const light_line_ends = 2   // A light search offers this many ruled lines' ends inside a piece.
 
 // How many more headings each spot on offer gets, evenly spaced all the way around. Time goes with
-// the square of the offers, so a thorough search is a last resort.
+// the square of the offers, so a thorough search is a last resort. A light one is for a stroke with
+// too many ruled lines to offer all their ends.
 pub table Effort | fan: Size {
+  light          | 0
   usual          | 0
   thorough       | 32
 }
@@ -63,10 +66,19 @@ fn Search.best_fit(self) -> List<Leg> {
 }
 
 // Each ruled line starts as a piece of its own, and the runs between them are fitted separately.
+// But a light search only halves the span at the lines' ends until each part fits.
 fn Search.first_fit(self) -> List<Leg> {
   cuts = @line_ends_between(@span.first, @span.last)
   if cuts.is_empty() {
     return @halves(@estimated_join(@span.first), @estimated_join(@span.last))
+  }
+
+  if @effort is :light {
+    whole = @connect(@estimated_join(@span.first), @estimated_join(@span.last))
+    if whole is some(leg) { return [leg] }
+
+    middle = cuts[cuts.size / 2]
+    return @sides(middle).flat_map(span => Search { ..self, span }.first_fit())
   }
 
   var legs = List<Leg>(), first = @span.first
@@ -77,6 +89,10 @@ fn Search.first_fit(self) -> List<Leg> {
   }
 
   legs
+}
+
+fn Search.sides(self, at: Size) -> [Span; 2] {
+  [Span { first: @span.first, last: at }, Span { first: at, last: @span.last }]
 }
 
 fn Search.is_line_end(self, at: Int) -> Bool { @lines.has(at) or @lines.has(at - 1) }
@@ -109,8 +125,8 @@ fn Search.offers(self, legs: [Leg]) -> List<Offer> {
     earliest = legs[max(index + 1 - pieces_per_merge, 0)].from.at
     var joins = @joins_inside(leg.piece) + @variations(leg.to, leg)
 
-    // A ruled line's ends are always on offer, and the next leg may leave one in its own direction.
-    for at in @line_ends_between(leg.from.at, leg.to.at) { joins += @corner_joins(at) }
+    // A ruled line's ends are on offer, and the next leg may leave one in its own direction.
+    for at in @line_ends_to_offer(leg.piece) { joins += @corner_joins(at) }
     if @is_line_end(leg.to.at) and legs.get(index + 1) is some(next) {
       joins += @variations(next.from, next) + @corner_joins(leg.to.at)
     }
@@ -121,6 +137,19 @@ fn Search.offers(self, legs: [Leg]) -> List<Offer> {
   }
 
   offers
+}
+
+// A light search takes only those where the trail turns most.
+fn Search.line_ends_to_offer(self, piece: Piece) -> List<Size> {
+  ends = @line_ends_between(piece.first, piece.last)
+  if @effort is not :light { return ends }
+
+  ends
+    .sorted_by(at => {
+      joins = @corner_joins(at)
+      joins[0].heading.dot(joins[1].heading)
+    })
+    .first_items(light_line_ends)
 }
 
 fn distinct(joins: [Join]) -> List<Join> {
@@ -161,8 +190,7 @@ fn Search.variations(self, join: Join, leg: Leg) -> List<Join> {
 
 // Offers a spot with the direction that the trail arrives in, and with the one that it leaves in.
 fn Search.corner_joins(self, at: Size) -> List<Join> {
-  sides = [Span { first: @span.first, last: at }, Span { first: at, last: @span.last }]
-  sides.map(side => Join { at, heading: @trail.heading(side, at, heading_reach * @tolerance) })
+  @sides(at).map(side => Join { at, heading: @trail.heading(side, at, heading_reach * @tolerance) })
 }
 
 fn Search.fan(self, join: Join) -> List<Join> {
