@@ -533,3 +533,53 @@ fn smooth_json(pieces: [Text]) -> Text {
     + `],"pressure":[{"at":0,"pressure":1},`
     + "\{\"at\":{pieces.size},\"pressure\":1}]}\n"
 }
+
+fn growth_warning(view_box: Str) -> Text {
+  "warning: the SVG is larger than the page, so that nothing is cut off; "
+    + "its viewBox is \"{view_box}\"\n"
+}
+
+test "the report says that a dot on the edge has grown the SVG" with scenarios {
+  dot = `<path d="M0,300 C0,300 0,300 0,300" data-corners="" data-pressure="1,1"/>`
+  with_tool(() => {
+    expect run_command("--svg --page 800x600", input: "x,y\n0,300\n") == CommandResult {
+      stdout: page_of("802", "600", "2", [dot], corner: "-2 0"),
+      stderr: run_command("", input: "x,y\n0,300\n").stderr + growth_warning("-2 0 802 600"),
+    }
+  })
+}
+
+test "a drawing that grows at its far edges gets one warning, with no stroke's name"
+    with scenarios {
+  rows = "stroke,x,y\na,770,600\na,800,600\nb,100,200\nb,130,200\n"
+  rest = `data-corners="" data-pressure="0,1 1,1"/>`
+  first = `<path data-name="a" d="M770,600 C780,600 790,600 800,600" ` + rest
+  second = `<path data-name="b" d="M100,200 C110,200 120,200 130,200" ` + rest
+  with_tool(() => {
+    expect run_command("--svg --page 800x600 --width 0.5", input: rows) == CommandResult {
+      stdout: page_of("800.5", "600.5", "0.5", [first, second]),
+      stderr: run_command("", input: rows).stderr + growth_warning("0 0 800.5 600.5"),
+    }
+  })
+}
+
+test "the warning that the SVG grew comes after the others" with scenarios {
+  arch = `<path d="M10,10 C10,119.0873786407767 310,119.08737864077675 310,10" `
+    + `data-corners="" data-pressure="0,1 1,1"/>`
+
+  with_tool(() => {
+    run = run_command("--svg --page 400x100", input: "x,y\n10,10\n10,19\n310,19\n310,10\n")
+    expect run.exit_code == 0 and run.stdout == page_of("400", "121.08737864077675", "2", [arch])
+    expect run.stderr.ends_with(
+      "pin both to keep it straight\n" + growth_warning("0 0 400 121.08737864077675")
+    )
+  })
+}
+
+test "ink that only touches the page's edge gets no warning" with scenarios {
+  with_tool(() => {
+    run = run_command("--svg --page 800x600", input: "x,y\n100,1\n130,1\n")
+    expect run.exit_code == 0 and run.stdout.contains(`viewBox="0 0 800 600"`)
+    expect not run.stderr.contains("warning")
+  })
+}
