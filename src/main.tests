@@ -1,7 +1,7 @@
 // These tests run the real main on a simulated machine.
 import vectors { vec2 }
 import server/scenarios { CommandResult, run_command, start_command }
-import ./drawings { loops, number_after, traced }
+import ./drawings { Scribble, loops, number_after, traced }
 
 fn with_tool(scene: fn()) {
   scenarios.run(main, autostart: false, files: [("line.csv", "x,y\n0,0\n3,0\n6,0\n")], scene)
@@ -581,5 +581,20 @@ test "ink that only touches the page's edge gets no warning" with scenarios {
     run = run_command("--svg --page 800x600", input: "x,y\n100,1\n130,1\n")
     expect run.exit_code == 0 and run.stdout.contains(`viewBox="0 0 800 600"`)
     expect not run.stderr.contains("warning")
+  })
+}
+
+// The samples are in the middle of the page, or as far out as right on any of its edges.
+test "the SVG shows exactly the page, or the report's last line says what it shows" (jots: Scribble)
+    with scenarios {
+  (left, top, across, down) =
+    each((0, 0, 7, 7), (50, 50, 57, 57), (1, 50, 99, 99), (50, 1, 99, 99), (50, 50, 99, 99))
+
+  rows = "x,y\n" + jots.map(jot => "{left + jot.x},{top + jot.y}\n").join("")
+  with_tool(() => {
+    run = run_command("--svg --page {across}x{down}", input: rows)
+    shown = (run.stdout.cut_text(`viewBox="`).1 else panic("it has a box")).cut('"').0
+    warning = if shown == "0 0 {across} {down}" { "" } else { growth_warning(shown) }
+    expect run.exit_code == 0 and run.stderr == run_command("", input: rows).stderr + warning
   })
 }
