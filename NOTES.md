@@ -1,11 +1,7 @@
 # Notes
 
 ## Open questions about the spec
-- **What should happen when every sample is on the page, but some ink or a handle isn't?** A sample
-  may be right on the page's edge, and an SVG of just the page would then break rule 11. Here that
-  rule wins: the SVG is made larger than the page on that side, which keeps rules 12 and 13 too. The
-  report doesn't say so. If it grows at the left or the top, it lines up with the page's other
-  drawings by its coordinates, and not by its corner.
+None.
 
 ## Rules that must always hold
 1. Every point that I drew is within the tolerance of the finished curve.
@@ -19,9 +15,10 @@
 8. A line that I ruled stays within the tolerance of straight, or the report names it.
 9. Each stroke in my drawing gets exactly the curves and pressure that it would get alone.
 10. The SVG is well formed, and has exactly the names, curves, corners and pressure that the JSON has.
-11. No ink or handle is cut off at the SVG's edge.
+11. No ink or handle is cut off at the SVG's edge. The SVG grows past the page if it has to.
 12. A page moves nothing: each path is exactly what it would be without one.
 13. With a page, one unit of my drawing is one pixel of the SVG, across and down.
+14. With a page, the SVG shows exactly that page, or the report says that it doesn't.
 
 ## Other rules
 - legacy/ stands in for the old module, and the handles saved are counted against it. It knows

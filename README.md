@@ -48,7 +48,7 @@ its lines were ruled.
 
 The errors are about the samples. On a step that isn't ruled, the curve may bow by up to half the
 step's length, plus the tolerance. Rarely, only an old fit that swings wider has few enough pieces.
-The report ends with a line for each step where the curve may do that, or may leave a ruled line:
+The report has a warning for each step where the curve may do that, or may leave a ruled line:
 
     warning: the curve may stray between samples 3 and 4; pin both to keep it straight
 
@@ -100,7 +100,7 @@ be too fine in the same way. Outside them, or without `--svg`, it's refused with
 
 ### Pages
 `--page` makes the SVG show the whole page, at one pixel to a unit, so that a page's drawings line up.
-The paths and the report are the same as without it.
+The paths are the same as without it, and so is the report, unless the SVG has to grow.
 
     $ printf 'x,y\n100,200\n130,200\n' | tmp/main --svg --page 800x600 2> /dev/null
     <svg xmlns="http://www.w3.org/2000/svg" width="800" height="600" viewBox="0 0 800 600" fill="none" stroke="black" stroke-width="2" stroke-linecap="round" stroke-linejoin="round">
@@ -117,6 +117,10 @@ is off it, the program exits with 2, writes no curves, and names the first, as i
 **The SVG is larger than the page if ink or a handle would be cut off,** as where a sample is right on
 the edge. Each edge that's crossed goes where it would be with no page, and `width` and `height` grow
 to match. So a dot at 0,300 on that page gives `width="802" height="600" viewBox="-2 0 802 600"`.
+Whenever it grows, on any side, the report ends with this line, after any other warnings. The exit
+code is still 0.
+
+    warning: the SVG is larger than the page, so that nothing is cut off; its viewBox is "-2 0 802 600"
 
 ## How it works
 legacy/ has the old module, which runs in a sandbox. src/corners.stet finds the corners. Between
@@ -152,6 +156,7 @@ box that's worked out:
 - With a page, it holds the whole page, every control point, and the ink at each piece's outermost
   points. If those all fit on the page, it's exactly the page. Finding the outermost points, which are
   where a piece ends or turns back, is only tested.
+- It's found to have outgrown the page just if those don't all fit. The warning is only tested.
 
 It's only tested that the SVG has that box, and that it's worked out for the page and the width that
 you gave.
@@ -170,7 +175,8 @@ These are proved outright, for any run that finishes:
   stops there, short of turning them into text.
 - With a page, curves are written only if every sample is on it. If any are off it, the first is the
   one that's found. The message that names it is only tested.
-- The curves that are written and the report are made from the same fits and tracks.
+- The curves that are written and the report are made from the same fits and tracks, and for the same
+  page and width.
 
 ## What's only tested
 - The formulas for a point on a cubic and for a smooth join. The checks and the proofs rely on both.
@@ -192,8 +198,8 @@ These are proved outright, for any run that finishes:
 - That the SVG is well formed and has just what the JSON has, and that its box is no larger than it
   should be. test/whole_page.py reads 2,000 strokes' SVG with an XML parser, and compares each stroke
   with the JSON, and with a run of its own.
-- That a page changes no path and no report, that `width` and `height` are the box's size, and that
-  where one edge has to move, the others stay.
+- That a page changes no path, and adds only its one warning to the report. That `width` and `height`
+  are the box's size, and that where one edge has to move, the others stay.
 - Which rows make a stroke, how names are trimmed, and which are refused.
 - Reading the options and the CSV, and writing the JSON. test/long_stroke.py checks the written
   curves and the report of them for 30,000 samples, with none of the program's code.

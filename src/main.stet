@@ -64,8 +64,10 @@ claim before io.write_stdout(bytes) {
   any output.curves(_, _) returned text { bytes == text.bytes }
 }
 
-claim before output.report(drawing) {
-  any output.curves(written, _) returned _ { identical(drawing, written) }
+claim before output.report(drawing, format) {
+  any output.curves(written, shown) returned _ {
+    identical(drawing, written) and identical(format, shown)
+  }
 }
 
 fn read_strokes(file: cli.File?) -> Strokes {
@@ -102,10 +104,11 @@ fn main() -> u8 {
   }
 
   drawing = fit_each(strokes, options.tolerance, options.pressure_tolerance)
-  io.write_stdout(output.curves(drawing, options.format())) catch e {
+  format = options.format()
+  io.write_stdout(output.curves(drawing, format)) catch e {
     return report_error(3, "the output is incomplete: {e}")
   }
 
-  io.print_error(output.report(drawing))
+  io.print_error(output.report(drawing, format))
   0
 }

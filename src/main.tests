@@ -394,7 +394,7 @@ test "the SVG grows to keep ink that's on the page's edge, at a pixel to a unit"
   with_tool(() => {
     expect run_command("line.csv --svg --page 6x50") == CommandResult {
       stdout: page_of("10", "52", "2", [line], corner: "-2 -2"),
-      stderr: "{line_report}\n",
+      stderr: "{line_report}\n" + growth_warning("-2 -2 10 52"),
     }
   })
 }
@@ -406,8 +406,9 @@ test "the SVG grows to keep a handle that's past the page" with scenarios {
     cropped = run_command("--svg", input: rows)
     path = copy cropped.stdout.lines()[1]
     for (page, down) in [("320x100", "121.08737864077675"), ("320x120", "120")] {
+      stderr = cropped.stderr + if down == "120" { "" } else { growth_warning("0 0 320 {down}") }
       expect run_command("--svg --page {page}", input: rows)
-        == CommandResult { stdout: page_of("320", down, "2", [path]), stderr: cropped.stderr }
+        == CommandResult { stdout: page_of("320", down, "2", [path]), stderr }
     }
   })
 }

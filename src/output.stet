@@ -10,6 +10,7 @@ import ./ruled
 import ./stroke { Samples, Tolerance }
 import ./svg
 import ./swing
+import ./view_box
 
 pub type Format = json | svg(width: svg.Width, page: Page?)
 
@@ -34,7 +35,7 @@ spec fn is_all_of(written: [DrawnStroke], drawing: [FittedStroke]) -> Bool {
     and every k, stroke in written { drawn.is_drawn_from(stroke, drawing[k]) }
 }
 
-pub fn report(drawing: Drawing) -> Text {
+pub fn report(drawing: Drawing, format: Format = :json) -> Text {
   var old_fit = Tally {}, new_fit = Tally {}
   for fitted in drawing {
     old_fit.add(fitted.refit.fit.samples, fitted.refit.old_pieces)
@@ -46,13 +47,14 @@ pub fn report(drawing: Drawing) -> Text {
   verdict = if drawing.all(fitted => fitted.refit.is_old_valid()) { "" } else { " (not valid)" }
   detected = drawing.sum(fitted => fitted.refit.detected.size)
   kept = drawing.sum(fitted => fitted.refit.fit.corners.size)
+  ending = drawing.map(warnings).join("") + (page_warning(drawing, format) else "")
   """
     {heading}samples: {drawing.sum(fitted => fitted.refit.fit.samples.size)}
     old fit{verdict}: {old_fit.summary(tolerance)}
     new fit: {new_fit.summary(tolerance)}
     corners: {detected} detected, {kept} kept
     pressure: {counted(drawing.sum(fitted => fitted.track.size), "stop")}
-    handles saved: {old_fit.handles - new_fit.handles}{drawing.map(warnings).join("")}
+    handles saved: {old_fit.handles - new_fit.handles}{ending}
     """
 }
 
@@ -73,6 +75,14 @@ fn warnings(fitted: FittedStroke) -> Text {
   }
 
   text
+}
+
+// An SVG that isn't just the page won't line up with the page's other drawings.
+fn page_warning(drawing: Drawing, format: Format) -> Text? {
+  :svg(width, some(page)) = format else return none
+  box = try view_box.grown_from(page, drawing.map(drawn.stroke_of), width)
+  "\nwarning: the SVG is larger than the page, so that nothing is cut off; "
+    + "its viewBox is \"{svg.bounds(box)}\""
 }
 
 // One fit's counts, and each sample's error, over all of a drawing's strokes.

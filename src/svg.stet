@@ -3,7 +3,7 @@ import codec
 import json
 import ./drawn { DrawnStroke }
 import ./page { Page }
-import ./view_box
+import ./view_box { ViewBox }
 
 pub type Width = F64 where it > 0.0
 
@@ -17,12 +17,11 @@ pub fn document(strokes: [DrawnStroke], width: Width, page: Page? = none) -> Tex
 
   // The size is the box's and not the page's, so that a unit is a pixel even if an edge was moved.
   size = attribute("width", number(box.x.size)) + attribute("height", number(box.y.size))
-  bounds = [box.x.start, box.y.start, box.x.size, box.y.size].map(number).join(" ")
 
   // Round ends and joins keep the ink within half the width of the curve, and make a dot show.
   var text = `<svg xmlns="http://www.w3.org/2000/svg"`
     + (if page is none { "" } else { size })
-    + attribute("viewBox", bounds)
+    + attribute("viewBox", bounds(box))
     + ` fill="none" stroke="black"`
     + attribute("stroke-width", number(width))
     + ` stroke-linecap="round" stroke-linejoin="round">`
@@ -30,6 +29,10 @@ pub fn document(strokes: [DrawnStroke], width: Width, page: Page? = none) -> Tex
 
   for stroke in strokes { text.add(path(stroke)) }
   text + "</svg>\n"
+}
+
+pub fn bounds(box: ViewBox) -> Text {
+  [box.x.start, box.y.start, box.x.size, box.y.size].map(number).join(" ")
 }
 
 fn path(stroke: DrawnStroke) -> Text {

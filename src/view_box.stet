@@ -90,13 +90,23 @@ pub fn for_page(page: Page, strokes: [DrawnStroke], width: F64) -> ViewBox {
   box
 }
 
+// Returns the box for a page, unless it's just the page.
+pub fn grown_from(page: Page, strokes: [DrawnStroke], width: F64) -> ViewBox? {
+  require width > 0.0
+
+  claim (result is none) == box_of(page).shows_all(strokes, width)
+
+  box = for_page(page, strokes, width)
+  if box == box_of(page) { none } else { box }
+}
+
 spec fn ViewBox.shows_all(self, strokes: [DrawnStroke], width: F64) -> Bool {
   every stroke in strokes {
     every piece in stroke.pieces { @shows(cubic_of(piece), width) }
   }
 }
 
-spec fn box_of(page: Page) -> ViewBox {
+fn box_of(page: Page) -> ViewBox {
   ViewBox {
     x: Extent { start: 0.0, size: page.width },
     y: Extent { start: 0.0, size: page.height },

@@ -105,12 +105,14 @@ for room in (0, 5000):
     options, sheet = [*OPTIONS, "--svg", f"--width={WIDTH}"], f"--page={size[0]}x{size[1]}"
     cropped, report = run("stroke,x,y,pressure,pin", moved, options)
     text, page_report = run("stroke,x,y,pressure,pin", moved, [*options, sheet])
-    assert page_report == report and text.split("\n")[1:] == cropped.split("\n")[1:], "a path moved"
+    assert text.split("\n")[1:] == cropped.split("\n")[1:], "a path moved"
 
     svg = ElementTree.fromstring(text)
     assert svg.get("viewBox").split()[2:] == [svg.get("width"), svg.get("height")], "it's scaled"
     box = [float(number) for number in svg.get("viewBox").split()]
     assert (box == [0, 0, *size]) == (room > 0)
+    grown = "warning: the SVG is larger than the page, so that nothing is cut off; its viewBox is "
+    assert page_report == report + ([] if room else [f'{grown}"{svg.get("viewBox")}"'])
     for axis in (0, 1):
         needed = [0, size[axis], *(at for path in svg for at in reach(path, axis))]
         assert box[axis] <= min(needed) and max(needed) <= box[axis] + box[axis + 2], "it's cut off"
