@@ -563,3 +563,23 @@ test "a short stroke's many ruled lines are straightened, even if it takes the u
   expect search_within(refit.old_pieces.size, trail, 1.0, [], lines, :light) is none
   expect keeps_lines(samples, refit.fit.pieces)
 }
+
+test "a ruled line that can't be straightened doesn't bend one across a pin" {
+  samples = through([
+    (0.0, 0.0),
+    (5.0, 2.0),
+    (11.0, 2.0),
+    (311.0, 2.0),
+    (312.0, -1.0),
+    (312.0, -4.0),
+    (310.0, -10.0),
+    (308.0, -12.0),
+    (308.0, -21.0),
+    (608.0, -21.0),
+    (608.0, -12.0),
+  ])
+
+  refit = Refit(pinned(samples, [7]), 1.0)
+  expect bows(samples, refit.fit.pieces)[2] <= 1.0
+  expect refit.fit.pieces.size <= 4 and named_steps(refit) == [8]
+}
