@@ -1,4 +1,5 @@
 import json
+import random
 import sim
 import tasks
 import vectors { vec2 }
@@ -582,4 +583,56 @@ test "a ruled line that can't be straightened doesn't bend one across a pin" {
   refit = Refit(pinned(samples, [7]), 1.0)
   expect bows(samples, refit.fit.pieces)[2] <= 1.0
   expect refit.fit.pieces.size <= 4 and named_steps(refit) == [8]
+}
+
+// Few of these have a piece to spare. The first has a line that can't be straight, and the second
+// needs another stretch's spare piece to keep its corner.
+fn tight_stretch(seed: Int) -> Samples {
+  var rng = random.new(seed)
+  match rng.below(5) {
+    0 | 1 => through([(0.0, 0.0), (0.0, 9.0), (300.0, 9.0), (300.0, 0.0)])
+    2 => through([(0.0, 0.0), (4.0, 2.0), (8.0, 4.0), (12.0, 2.0), (16.0, 0.0)])
+    else => with_jumps(seed).map(sample => Sample { point: sample.point })
+  }
+}
+
+// Draws each stretch from where the last one ended, which is pinned.
+fn end_to_end(stretches: [Samples]) -> Samples {
+  var samples = through([(0.0, 0.0)])
+  for stretch in stretches {
+    start = samples[samples.size - 1].point
+    samples[samples.size - 1].is_pinned = true
+    samples += stretch[1..].map(sample => Sample { point: start + sample.point })
+  }
+
+  samples
+}
+
+test "a stretch between pins keeps its ruled lines straight if it does when it's run alone" {
+  set_time_limit(120s)
+  var beside_a_bent_line = 0
+  for seed in 0..120 {
+    stretches = List.filled_by(4, k => tight_stretch(4 * seed + k))
+    samples = end_to_end(stretches)
+    refit = Refit(samples, 1.0)
+    expect refit.is_old_valid() and refit.fit.pieces.size <= refit.old_pieces.size
+
+    walked = bows(samples, refit.fit.pieces)
+    var first = 0
+    for stretch in stretches {
+      last = first + stretch.size - 1
+      own: Samples = copy samples[first..last + 1]
+      lines = ruled_steps(samples).filter(at => first <= at < last)
+      if not lines.is_empty()
+          and lines == ruled_steps(own).map(at => first + at)
+          and keeps_lines(own, Refit(own, 1.0).fit.pieces) {
+        expect lines.all(at => walked[at] <= 1.0 + 1e-9)
+        if has_warning(refit) { beside_a_bent_line += 1 }
+      }
+
+      first = last
+    }
+  }
+
+  expect beside_a_bent_line >= 10
 }
