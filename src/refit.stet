@@ -29,9 +29,8 @@ pub type Refit {
   // Only the old fit may have a kink anywhere else.
   claim if @fit.may_kink { @fit.pieces == @old_pieces }
 
-// Pieces, and how many of the detected corners they were cut at, starting with the sharpest.
-// `line_corners` has the samples where they turn at an end of a ruled line.
-data Proposal { pieces: List<Piece>, kept: Size, line_corners: Set<Size> = Set() }
+// Pieces, and the samples where they keep a detected corner or turn at an end of a ruled line.
+data Proposal { pieces: List<Piece>, corners: Set<Size> = Set() }
 
 pub fn Refit.new(samples: Samples, tolerance: Tolerance) -> Refit {
   claim identical(result.fit.samples, samples) and identical(result.fit.tolerance, tolerance)
@@ -44,27 +43,22 @@ pub fn Refit.new(samples: Samples, tolerance: Tolerance) -> Refit {
   budget: Int? = if is_valid(samples, tolerance, old_pieces) { old_pieces.size } else { none }
   corner_spots = corners.detect(trail, tolerance)
 
-  // The search tries only some headings, so now and then the old rule is luckier.
-  var proposal = search_within(budget, trail, tolerance, corner_spots)
-    else Proposal { pieces: last_resort(samples, trail, tolerance, old_pieces), kept: 0 }
-
-  // If that bends a ruled line, it's the result only if no straight one is found within the budget.
   // A tolerance that's too fine, which the command refuses, would take rounding for a bend.
-  if bends_a_line(samples, tolerance, proposal.pieces)
-      and not stroke.is_too_fine(samples, tolerance) {
-    proposal = straightened(budget, samples, trail, tolerance, corner_spots, proposal.pieces)
-      else unless_stray(samples, tolerance, old_pieces)
-      else proposal
+  lines: Set<Int> = if stroke.is_too_fine(samples, tolerance) {
+    Set()
+  } else {
+    ruled.lines(samples, tolerance)
   }
 
-  if budget is not none and is_old_better(samples, tolerance, old_pieces, proposal) {
-    proposal = Proposal { pieces: old_pieces, kept: 0 }
+  var proposal = propose(budget, samples, trail, tolerance, old_pieces, corner_spots, lines)
+  if budget is not none and is_old_better(samples, tolerance, old_pieces, lines, proposal) {
+    proposal = Proposal { pieces: old_pieces }
   }
 
-  turns = corner_spots.map(spot => trail.first_sample(spot))
-  (detected, kept) = proposal.corners(turns)
+  turns = Set.of(corner_spots.map(spot => trail.first_sample(spot)))
+  detected = turns.union(proposal.corners).keys()
   may_kink = proposal.pieces == old_pieces
-  fit = Fit.checked(samples, tolerance, proposal.pieces, kept, may_kink) else panic(
+  fit = Fit.checked(samples, tolerance, proposal.pieces, proposal.corners, may_kink) else panic(
     "each piece has been checked, and the fitter keeps to the directions that it's given"
   )
 
@@ -73,12 +67,27 @@ pub fn Refit.new(samples: Samples, tolerance: Tolerance) -> Refit {
 
 pub fn Refit.is_old_valid(self) -> Bool { is_valid(@fit.samples, @fit.tolerance, @old_pieces) }
 
-// Returns the samples of the corners that count as detected, and of those that are kept.
-fn Proposal.corners(self, turns: [Size]) -> (List<Size>, Set<Size>) {
-  claim every corner in result.1 { result.0.has(corner) }
+// `lines` has the samples that the ruled lines start from.
+fn propose(
+  budget: Int?,
+  samples: Samples,
+  trail: Trail,
+  tolerance: Tolerance,
+  old_pieces: [Piece],
+  corner_spots: [Int],
+  lines: Set<Int>,
+) -> Proposal {
+  claim if budget == old_pieces.size { result.pieces.size <= old_pieces.size }
 
-  detected = Set.of(turns).union(@line_corners)
-  (detected.keys(), Set.of(turns[..@kept]).union(@line_corners))
+  // The search tries only some headings, so now and then the old rule is luckier.
+  usual = search_within(budget, trail, tolerance, corner_spots)
+    else Proposal { pieces: last_resort(samples, trail, tolerance, old_pieces) }
+
+  // If that bends a ruled line, it's the result only if no straight one is found within the budget.
+  if not bends_a_line(samples, tolerance, usual.pieces, lines) { return usual }
+  straightened(budget, trail, tolerance, corner_spots, lines, usual.pieces)
+    else unless_stray(samples, tolerance, old_pieces, lines)
+    else usual
 }
 
 // The old module knows nothing of pins, so it's given each stretch between them in turn.
@@ -93,21 +102,21 @@ fn old_fit(samples: Samples, trail: Trail, tolerance: Tolerance) -> List<Piece> 
 // Searches for a curve that keeps to the ruled lines, in place of one that's bent.
 fn straightened(
   budget: Int?,
-  samples: Samples,
   trail: Trail,
   tolerance: Tolerance,
   detected: [Int],
+  lines: Set<Int>,
   bent: [Piece],
 ) -> Proposal? {
   claim if result is some(proposal) and budget is some(most) { proposal.pieces.size <= most }
 
-  lines = ruled.lines(trail.spots, tolerance)
-  if crowding(bent, ruled.lines(samples, tolerance)) > many_lines {
-    found = search_within(budget, trail, tolerance, detected, lines, :light)
+  line_spots = Set.of(lines.map(at => trail.spot_of(at)))
+  if crowding(bent, lines) > many_lines {
+    found = search_within(budget, trail, tolerance, detected, line_spots, :light)
     if found is not none or trail.spots.size > few_spots { return found }
   }
 
-  search_within(budget, trail, tolerance, detected, lines)
+  search_within(budget, trail, tolerance, detected, line_spots)
 }
 
 // Counts the ruled lines that share a piece with an earlier one.
@@ -136,18 +145,20 @@ fn search_within(
   claim if result is some(proposal) and budget is some(most) { proposal.pieces.size <= most }
   claim if budget is none { result is not none }
 
-  var best: Proposal? = none, kept = detected.size, too_many = detected.size + 1
+  var best: Proposal? = none, kept = detected.size, best_kept = 0, too_many = detected.size + 1
   loop {
     pieces = searched(trail, tolerance, detected[..kept], effort, lines)
     if budget is some(most) and pieces.size > most {
       too_many = kept
     } else {
-      best = Proposal { pieces, kept, line_corners: line_corners(trail, lines, pieces) }
+      turns = Set.of(detected[..kept].map(spot => trail.first_sample(spot)))
+      best = Proposal { pieces, corners: turns.union(line_corners(trail, lines, pieces)) }
+      best_kept = kept
     }
 
-    if best is some(found) {
-      if found.kept + 1 == too_many { return best }
-      kept = (found.kept + too_many) / 2
+    if best is not none {
+      if best_kept + 1 == too_many { return best }
+      kept = (best_kept + too_many) / 2
     } else {
       if kept == 0 { return none }
       given_up = detected.size - kept
@@ -178,9 +189,14 @@ fn last_resort(
 }
 
 // Settles for a valid old fit, unless it bends a ruled line or swings wide.
-fn unless_stray(samples: Samples, tolerance: Tolerance, old_pieces: [Piece]) -> Proposal? {
-  if gets_a_warning(samples, tolerance, old_pieces) { return none }
-  Proposal { pieces: old_pieces, kept: 0 }
+fn unless_stray(
+  samples: Samples,
+  tolerance: Tolerance,
+  old_pieces: [Piece],
+  lines: Set<Int>,
+) -> Proposal? {
+  if gets_a_warning(samples, tolerance, old_pieces, lines) { return none }
+  Proposal { pieces: old_pieces }
 }
 
 // Whether a proposal gains nothing on a sound old fit, and strays farther by more than the
@@ -189,24 +205,29 @@ fn is_old_better(
   samples: Samples,
   tolerance: Tolerance,
   old_pieces: [Piece],
+  lines: Set<Int>,
   proposal: Proposal,
 ) -> Bool {
   if proposal.pieces.size < old_pieces.size or proposal.pieces == old_pieces { return false }
-  if proposal.kept > 0 or not proposal.line_corners.is_empty() { return false }
+  if not proposal.corners.is_empty() { return false }
   if has_kink(samples, old_pieces) or stroke.is_too_fine(samples, tolerance) { return false }
-  if gets_a_warning(samples, tolerance, old_pieces) { return false }
+  if gets_a_warning(samples, tolerance, old_pieces, lines) { return false }
 
   swing.straying(samples, tolerance, proposal.pieces)
     > swing.straying(samples, tolerance, old_pieces) + tolerance
 }
 
-fn gets_a_warning(samples: Samples, tolerance: Tolerance, pieces: [Piece]) -> Bool {
-  bends_a_line(samples, tolerance, pieces)
+fn gets_a_warning(
+  samples: Samples,
+  tolerance: Tolerance,
+  pieces: [Piece],
+  lines: Set<Int>,
+) -> Bool {
+  bends_a_line(samples, tolerance, pieces, lines)
     or pieces.any(piece => swing.strays(samples, tolerance, piece))
 }
 
-fn bends_a_line(samples: Samples, tolerance: Tolerance, pieces: [Piece]) -> Bool {
-  lines = ruled.lines(samples, tolerance)
+fn bends_a_line(samples: Samples, tolerance: Tolerance, pieces: [Piece], lines: Set<Int>) -> Bool {
   pieces.any(piece => ruled.bends_any(samples, tolerance, piece, lines))
 }
 

@@ -77,8 +77,8 @@ test "the bluntest corner is the first to be given up" {
   trail = Trail(samples)
   detected = corners.detect(trail, 1.0)
   expect detected == [4, 2]
-  expect search_within(3, trail, 1.0, detected)?.kept == 2
-  expect search_within(2, trail, 1.0, detected)?.kept == 1
+  expect search_within(3, trail, 1.0, detected)?.corners == Set.of([4, 2])
+  expect search_within(2, trail, 1.0, detected)?.corners == Set.of([4])
   expect search_within(2, trail, 1.0, detected)?.pieces.map(piece => piece.last) == [4, 5]
   expect search_within(0, trail, 1.0, detected) is none
 }
@@ -106,7 +106,7 @@ test "each piece to spare keeps one more corner, however many there are" {
   trail = Trail(bumps_and_a_right_angle(bumps))
   detected = corners.detect(trail, 1.0)
   for spare in 0..=bumps {
-    expect search_within(bumps + 2 + spare, trail, 1.0, detected)?.kept == 1 + spare
+    expect search_within(bumps + 2 + spare, trail, 1.0, detected)?.corners.size == 1 + spare
   }
 }
 
@@ -486,7 +486,7 @@ test "the old fit replaces just a curve that gains nothing and strays farther by
     found = search_within(old_pieces.size, trail, 1.0, corners.detect(trail, 1.0)) else continue
     if not keeps_lines(samples, found.pieces) { continue }
 
-    gains = found.pieces.size < old_pieces.size or found.kept > 0
+    gains = found.pieces.size < old_pieces.size or not found.corners.is_empty()
     old_is_warned = not keeps_lines(samples, old_pieces)
       or old_pieces.any(piece => swing.strays(samples, 1.0, piece))
 

@@ -34,6 +34,10 @@ pub fn Trail.point(self, at: Int) -> Point { @spots[at].point }
 
 pub fn Trail.first_sample(self, at: Int) -> Size { @first_samples[at] }
 
+pub fn Trail.spot_of(self, sample: Int) -> Int {
+  @first_samples.partition_point(first => first <= sample) - 1
+}
+
 // Cuts the trail at its pins, and at these other spots.
 pub fn Trail.spans(self, cuts: Set<Int>) -> List<Span> {
   var spans = List<Span>(), first = 0
