@@ -47,7 +47,13 @@ None.
 - If more than 16 ruled lines would share a piece with an earlier one, they're straightened by a lighter
   search, which may take a few more pieces. If it takes too many, the usual search is tried too, but
   only on a stroke of at most 250 positions.
-- If one of a stroke's ruled lines can't be straightened, none is, and each that's bent gets a warning.
+- A stretch between pins that's straightened by itself is held to its own old pieces, and to the lines
+  that are ruled in the whole stroke. Each line that stays bent gets a warning.
+- If other stretches had spent its spare pieces, they're fitted by themselves too, in order, until the
+  stroke is within rule 4. That can cost them corners, however sharp, and as a last resort a line
+  that was straight only with those pieces.
+- No stretch is straightened by itself if that would mix an old fit's kink with the search's curves.
+  legacy/ hasn't been seen to make a kink.
 - An old fit that swings wide isn't chosen for keeping the ruled lines straight, since it may be far
   off the canvas. The lines stay bent, with warnings.
 - Any other corner is a turn of at least 45 degrees between arms six tolerances long, where the stroke

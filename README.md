@@ -44,7 +44,9 @@ in a row aren't recognized, and need pins. The curve stays within the tolerance 
 either end may become a corner, however little it turns, which counts as detected and kept. So a step
 that only looks ruled, as where samples come in close pairs, may get corners too. But the limit of a
 valid old fit's pieces wins. If no such curve is found within it, the stroke is fitted as if none of
-its lines were ruled.
+its lines were ruled, but for any stretch between pins that can be straightened by itself. So a stretch
+that keeps its ruled lines straight when it's run alone keeps them straight in any stroke where it has
+the same ruled lines. With no pin between them, lines stand or fall together.
 
 The errors are about the samples. On a step that isn't ruled, the curve may bow by up to half the
 step's length, plus the tolerance. Rarely, only an old fit that swings wider has few enough pieces.
@@ -129,7 +131,8 @@ one curve can connect, and takes the shortest route through them (src/route.stet
 pieces among the joins offered, and not always the fewest possible. It takes no piece that swings
 wide between samples (src/swing.stet). If the result bends a ruled line (src/ruled.stet), it searches
 again, taking no piece that does, and letting the route turn at the lines' ends. Where there are many
-lines to a piece, it offers only a few of their ends.
+lines to a piece, it offers only a few of their ends. If that takes too many pieces, it tries each
+stretch between pins by itself (src/stretches.stet).
 
 On synthetic handwriting it saves 40% to 75% of the handles, though a simple, clean stroke may have
 none to save. It takes about 0.15 s for 1,000 samples, or 1 s if the pen only trembles in place. The
@@ -186,7 +189,7 @@ These are proved outright, for any run that finishes:
 - Which corners are detected, at a turn or at a ruled line's end, and which are given up. That no
   other join is marked as one, but for a pin or an old fit's kink.
 - Which steps are ruled lines, and that each is straight or is named in a warning. That pinning the
-  two samples makes it straight.
+  two samples makes it straight. That a stretch between pins is straight if it would be alone.
 - The time that many ruled lines take. test/many_lines.py fits a stroke with 50,000.
 - That the search's curves don't swing wide between samples, and nor does a flick's finished curve.
 - How far a curve strays, and when the old fit is written for straying less.

@@ -64,3 +64,8 @@ fn zeros(first: F64, middle: F64, last: F64) -> List<F64> {
 pub fn Piece.stretch(self, at: Int) -> Cubic {
   @curve.part(@places[at - @first], @places[at + 1 - @first])
 }
+
+// Returns the same piece, for samples that are numbered `offset` higher.
+pub fn Piece.shifted(self, offset: Int) -> Piece {
+  Piece { ..self, first: @first + offset, last: @last + offset }
+}

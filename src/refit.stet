@@ -1,4 +1,6 @@
 // Fits a stroke both ways, and settles on the finished curve.
+part stretches
+
 import ./corners
 import ./curve { Piece }
 import ./fit { Fit, has_kink, is_valid }
@@ -51,6 +53,7 @@ pub fn Refit.new(samples: Samples, tolerance: Tolerance) -> Refit {
   }
 
   var proposal = propose(budget, samples, trail, tolerance, old_pieces, corner_spots, lines)
+  proposal = straightened_between_pins(samples, trail, tolerance, old_pieces, lines, proposal)
   if budget is not none and is_old_better(samples, tolerance, old_pieces, lines, proposal) {
     proposal = Proposal { pieces: old_pieces }
   }
@@ -94,8 +97,7 @@ fn propose(
 fn old_fit(samples: Samples, trail: Trail, tolerance: Tolerance) -> List<Piece> {
   trail.spans(Set()).flat_map(span => {
     (first, last) = trail.sample_range(span)
-    fitter.old_pieces(samples[first..last + 1], tolerance)
-      .map(piece => Piece { ..piece, first: first + piece.first, last: first + piece.last })
+    fitter.old_pieces(samples[first..last + 1], tolerance).map(piece => piece.shifted(first))
   })
 }
 

@@ -442,17 +442,26 @@ test "a corner at a ruled line's end is counted once as detected and kept, and n
   expect new_corners >= 50
 }
 
-test "where the lines can't all be straight, the curve is the one that takes no notice of them" {
+test "where no bent stretch can be straightened, the curve is the one that ignores the lines" {
   var bent = 0
   for seed in 0..150 {
     samples = with_jumps(seed)
     (refit, trail) = (Refit(samples, 1.0), Trail(samples))
     if keeps_lines(samples, refit.fit.pieces) { continue }
 
+    usual = search_within(refit.old_pieces.size, trail, 1.0, corners.detect(trail, 1.0))?.pieces
+      else last_resort(samples, trail, 1.0, refit.old_pieces)
+
+    (before, after) = (bows(samples, usual), bows(samples, refit.fit.pieces))
+    is_mended = trail.spans(Set()).any(span => {
+      (first, last) = trail.sample_range(span)
+      lines = ruled_steps(samples).filter(at => first <= at < last)
+      lines.any(at => before[at] > 1.0) and lines.all(at => after[at] <= 1.0)
+    })
+
+    if is_mended { continue }
     bent += 1
-    usual = search_within(refit.old_pieces.size, trail, 1.0, corners.detect(trail, 1.0))
-    expect refit.fit.pieces
-      == (usual?.pieces else last_resort(samples, trail, 1.0, refit.old_pieces))
+    expect refit.fit.pieces == usual
   }
 
   expect bent > 0
@@ -585,13 +594,21 @@ test "a ruled line that can't be straightened doesn't bend one across a pin" {
   expect refit.fit.pieces.size <= 4 and named_steps(refit) == [8]
 }
 
-// Few of these have a piece to spare. The first has a line that can't be straight, and the second
-// needs another stretch's spare piece to keep its corner.
+// Its one old piece can't keep its line straight.
+fn staple() -> Samples {
+  through([(0.0, 0.0), (0.0, 9.0), (300.0, 9.0), (300.0, 0.0)])
+}
+
+// It needs another stretch's spare piece to keep its corner.
+fn bump() -> Samples {
+  through([(0.0, 0.0), (4.0, 2.0), (8.0, 4.0), (12.0, 2.0), (16.0, 0.0)])
+}
+
 fn tight_stretch(seed: Int) -> Samples {
   var rng = random.new(seed)
   match rng.below(5) {
-    0 | 1 => through([(0.0, 0.0), (0.0, 9.0), (300.0, 9.0), (300.0, 0.0)])
-    2 => through([(0.0, 0.0), (4.0, 2.0), (8.0, 4.0), (12.0, 2.0), (16.0, 0.0)])
+    0 | 1 => staple()
+    2 => bump()
     else => with_jumps(seed).map(sample => Sample { point: sample.point })
   }
 }
@@ -635,4 +652,25 @@ test "a stretch between pins keeps its ruled lines straight if it does when it's
   }
 
   expect beside_a_bent_line >= 10
+}
+
+test "a corner gives back the piece that another stretch needs for its ruled line" {
+  ruled_run = through([(0.0, 0.0), (2.0, 4.0), (5.0, 7.0), (77.0, 140.0)])
+  samples = end_to_end([bump(), ruled_run, staple()])
+  (refit, trail) = (Refit(samples, 1.0), Trail(samples))
+  usual = search_within(refit.old_pieces.size, trail, 1.0, corners.detect(trail, 1.0))
+  expect usual is some(bent) and bent.corners.has(2)
+  expect not refit.fit.corners.has(2) and named_steps(refit) == [8]
+}
+
+test "a stretch isn't straightened with an old fit that has a kink" {
+  first = through([(0.0, 0.0), (-4.0, 3.0), (-297.0, 214.0), (-301.0, 219.0), (-301.0, 220.0)])
+  var kinked = fitter.old_pieces(first, 1.0)
+  kinked[1].curve.start_handle.y += 0.01
+  expect is_valid(first, 1.0, kinked) and keeps_lines(first, kinked)
+
+  samples = end_to_end([first, staple(), staple()])
+  expect named_steps(Refit(samples, 1.0)) == [5, 8]
+  Fitter.fit_stroke.answer_next(kinked)
+  expect named_steps(Refit(samples, 1.0)) == [1, 5, 8]
 }
