@@ -599,3 +599,27 @@ test "the SVG shows exactly the page, or the report's last line says what it sho
     expect run.exit_code == 0 and run.stderr == run_command("", input: rows).stderr + warning
   })
 }
+
+test "a pen that trembles on four pixels gets one piece" with scenarios {
+  var rows = "x,y\n", seed = 1
+  for _ in 0..200 {
+    seed = seed * 75 % 65537
+    rows.add("{100 + seed % 2},{100 + seed / 2 % 2}\n")
+  }
+
+  with_tool(() => {
+    run = run_command("", input: rows)
+    expect run.exit_code == 0 and run.stderr.contains("new fit: 1 piece,")
+    expect run.stdout.starts_with(`{"pieces":[{"points":[[101,101],`)
+    expect run.stdout.contains(`,[100,100]],"ends_in_corner":false}],`)
+    expect not run.stderr.contains("warning")
+  })
+}
+
+test "a tap that one piece already fits keeps that piece" with scenarios {
+  with_tool(() => {
+    run = run_command("", input: "x,y\n100,100\n100.75,100\n")
+    expect run.exit_code == 0 and run.stderr.contains("new fit: 1 piece")
+    expect run.stdout == smooth_json(["[[100,100],[100.25,100],[100.5,100],[100.75,100]]"])
+  })
+}
