@@ -674,3 +674,38 @@ test "a stretch isn't straightened with an old fit that has a kink" {
   Fitter.fit_stroke.answer_next(kinked)
   expect named_steps(Refit(samples, 1.0)) == [1, 5, 8]
 }
+
+// Returns how far the farthest sample is from the middle of their bounding box.
+fn spread(samples: Samples) -> F64 {
+  (xs, ys) = (samples.map(s => s.point.x).sorted(), samples.map(s => s.point.y).sorted())
+  middle = vec2(xs[0] + xs[xs.size - 1], ys[0] + ys[ys.size - 1]) / 2.0
+  samples.map(sample => (sample.point - middle).length()).max() else panic("there's a sample")
+}
+
+// Returns the pieces that the search settles on, for a stroke with no ruled line or corner.
+fn searched_pieces(refit: Refit) -> List<Piece> {
+  (samples, tolerance, old_pieces) = (refit.fit.samples, refit.fit.tolerance, refit.old_pieces)
+  propose(old_pieces.size, samples, Trail(samples), tolerance, old_pieces, [], Set()).pieces
+}
+
+test "any tap is one piece with no warning, and that's the search's if it found one" (
+  jots: Scribble,
+) {
+  var samples = scribbled(jots, each(1.0, 0.1))
+  offset = each(0.0, 1e6)
+  for edit sample in samples { sample.point += vec2(offset, -offset) }
+
+  refit = Refit(samples, max(spread(samples), 0.01) * each(1.000001, 1.3))
+  expect refit.fit.pieces.size == 1 and not has_warning(refit)
+  expect measure.errors(measure.distances(samples, refit.fit.pieces)).largest <= refit.fit.tolerance
+
+  found = searched_pieces(refit)
+  expect found.size > 1 or refit.fit.pieces == found
+}
+
+test "a stroke with a pin, or a sample that's the whole tolerance from the middle, is no tap" {
+  square = [(0.0, 0.0), (6.0, 8.0), (6.0, 0.0), (0.0, 8.0)]
+  samples = through(List.filled_by(24, i => square[i % 4]))
+  refit = each(Refit(samples, 5.0), Refit(pinned(samples, [0]), 5.01))
+  expect refit.fit.pieces.size > 1 and refit.fit.pieces == searched_pieces(refit)
+}
