@@ -67,6 +67,11 @@ None.
 - When corners have to be given up, the bluntest go first, even one that costs no piece itself.
   Keeping the last one that goes would have taken too many pieces.
 - Joins are always on samples. Repeats of one position are one spot, so pinning several makes one join.
+- A tap keeps the search's curve if that's one piece, even where the old fit strays less. Otherwise its
+  piece goes through the middle, and passes every position there but the first and the last. So the
+  pressure between them changes in jumps.
+- If a tap's sample is so nearly the tolerance from the middle that rounding takes that piece out of
+  its reach, rule 1 wins, and the tap keeps the search's pieces.
 - A stroke of one position is one piece of no length. A stroke with no samples is refused.
 - A stroke that ends where it began isn't closed, so its two ends needn't meet smoothly.
 - With no pressure column, the pressure is 1. A blank pressure and an unknown column are refused.

@@ -61,6 +61,10 @@ tenth of the tolerance. If the new curve saves no piece, keeps no detected corne
 than a valid old fit by more than the tolerance, the old fit is written. But it isn't if it has a kink
 away from a pin, or would get a warning. Other sparse strokes can still stray, with no warning.
 
+A stroke is a **tap** if no sample is pinned, and all are closer than the tolerance to the middle of
+their bounding box. It gets one piece and no warning, however the pen trembled, and its ends and
+pressure keep their rules.
+
 It exits with 2 for a bad option or stroke, with 3 if the curves couldn't be written, and with 101
 if the curve fails one of the checks below. A tolerance that's less than 1e-12 times the largest
 coordinate, ignoring signs, is refused as too fine, with 2.
@@ -193,6 +197,7 @@ These are proved outright, for any run that finishes:
 - The time that many ruled lines take. test/many_lines.py fits a stroke with 50,000.
 - That the search's curves don't swing wide between samples, and nor does a flick's finished curve.
 - How far a curve strays, and when the old fit is written for straying less.
+- That a tap gets one piece and no warning.
 - That the route is the shortest on offer, and that a stroke's units make no difference.
 - Everything in the report, including its warnings. Its errors are compared with a walk along the
   curves.

@@ -10,6 +10,7 @@ import ./search { Effort }
 import ./smooth { is_smooth_join }
 import ./stroke { Samples, Tolerance }
 import ./swing
+import ./tap
 import ./trail { Trail }
 
 const many_lines = 16  // With more ruled lines than this sharing pieces, the usual search is slow.
@@ -54,7 +55,13 @@ pub fn Refit.new(samples: Samples, tolerance: Tolerance) -> Refit {
 
   var proposal = propose(budget, samples, trail, tolerance, old_pieces, corner_spots, lines)
   proposal = straightened_between_pins(samples, trail, tolerance, old_pieces, lines, proposal)
-  if budget is not none and is_old_better(samples, tolerance, old_pieces, lines, proposal) {
+  if tap.middle(samples, tolerance) is some(center) {
+    // Rounding may take this piece too far from a sample that's only just close enough.
+    dot = tap.piece(trail, center)
+    if proposal.pieces.size > 1 and is_valid(samples, tolerance, [dot]) {
+      proposal = Proposal { pieces: [dot] }
+    }
+  } else if budget is not none and is_old_better(samples, tolerance, old_pieces, lines, proposal) {
     proposal = Proposal { pieces: old_pieces }
   }
 

@@ -177,6 +177,11 @@ test "any valid old fit that's unmatched is written, with just its kinks marked"
 
   with Fitter = NeighborsOnly { old_answer } {
     refit = Refit(samples, 1.0)
+    if spread(samples) < 1.0 and old_answer.size > 1 {
+      expect refit.fit.pieces.size == 1  // It's a tap.
+      return
+    }
+
     expect refit.fit.pieces == old_answer and refit.fit.corners.is_empty()
     expect refit.detected.size == corners.detect(trail, 1.0).size
 
@@ -708,4 +713,15 @@ test "a stroke with a pin, or a sample that's the whole tolerance from the middl
   samples = through(List.filled_by(24, i => square[i % 4]))
   refit = each(Refit(samples, 5.0), Refit(pinned(samples, [0]), 5.01))
   expect refit.fit.pieces.size > 1 and refit.fit.pieces == searched_pieces(refit)
+}
+
+test "a tap that's within the tolerance by only its last digit still keeps the rules" (
+  jots: Scribble,
+) {
+  var samples = scribbled(jots, 0.1)
+  for edit sample in samples { sample.point += vec2(100.0, 100.0) }
+
+  tolerance = max(spread(samples), 0.01).nextafter(1.0)
+  refit = Refit(samples, tolerance)
+  expect refit.fit.pieces.size == 1 or refit.fit.pieces == searched_pieces(refit)
 }
