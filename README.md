@@ -142,8 +142,10 @@ On synthetic handwriting it saves 40% to 75% of the handles, though a simple, cl
 none to save. It takes about 0.15 s for 1,000 samples, or 1 s if the pen only trembles in place. The
 slowest case found takes 9 s for 1,000, where it needs a thorough search to match the old fit.
 Straightening ruled lines takes two to four times as long as a stroke without them, or about 0.6 s for
-each 1,000 samples, however many lines there are. A drawing takes no longer than its strokes do one at
-a time: about 105 s for 5,000 strokes of 100 samples, and 7 s and 0.9 GB for a million dots.
+each 1,000 samples, however many lines there are. It's up to 1.5 s if the stroke bends so fast that a
+piece holds only two or three, and 3 s if it also has pins, and lines that can't be straightened. A
+drawing takes no longer than its strokes do one at a time: about 105 s for 5,000 strokes of 100
+samples, and 7 s and 0.9 GB for a million dots.
 
 ## What's proved
 Nothing is proved about the C or the search. **These rules are checked on every run,** and it's
