@@ -97,7 +97,10 @@ pub fn grown_from(page: Page, strokes: [DrawnStroke], width: F64) -> ViewBox? {
   claim (result is none) == box_of(page).shows_all(strokes, width)
 
   box = for_page(page, strokes, width)
-  if box == box_of(page) { none } else { box }
+  is_page = box.x == Extent { start: 0.0, size: page.width }
+    and box.y == Extent { start: 0.0, size: page.height }
+
+  if is_page { none } else { box }
 }
 
 spec fn ViewBox.shows_all(self, strokes: [DrawnStroke], width: F64) -> Bool {
@@ -106,7 +109,7 @@ spec fn ViewBox.shows_all(self, strokes: [DrawnStroke], width: F64) -> Bool {
   }
 }
 
-fn box_of(page: Page) -> ViewBox {
+spec fn box_of(page: Page) -> ViewBox {
   ViewBox {
     x: Extent { start: 0.0, size: page.width },
     y: Extent { start: 0.0, size: page.height },
