@@ -3,7 +3,8 @@
 Fits a freehand pen stroke, or a whole drawing, with few smooth cubic Bezier pieces, and writes JSON
 or SVG. It keeps the old C module's fitter for a single curve, but chooses all the joins together,
 where the old module split at the worst point. It detects deliberate corners, tracks pen pressure,
-and reports the handles saved.
+and reports the handles saved. A handle is anything that an artist can drag: each end, each join, and
+two control points for each piece. Pressure never adds a piece, and its stops aren't counted as handles.
 
 ## Running it
 Build it with `stet build`, which needs a C compiler. The program is tmp/main, and it needs the
@@ -66,14 +67,15 @@ their bounding box. It gets one piece and no warning, however the pen trembled, 
 pressure keep their rules.
 
 It exits with 2 for a bad option or stroke, with 3 if the curves couldn't be written, and with 101
-if the curve fails one of the checks below. A tolerance that's less than 1e-12 times the largest
+if the curve fails one of the checks below. Coordinates are from -1e100 to 1e100, and the tolerance is
+from 1e-100 to 1e100. A tolerance that's less than 1e-12 times the largest
 coordinate, ignoring signs, is refused as too fine, with 2.
 
 ### Drawings
 A `stroke` column makes the input a drawing, and names each row's stroke. Names are trimmed of all of
 Unicode's spaces, and then compared exactly. Consecutive rows with one name are one stroke. A name is
-refused if it's blank, comes back after another, or has a control character or any other that XML
-can't hold.
+refused if it's blank, comes back after another, or has a control character (U+0000 to U+001F and
+U+007F to U+009F) or any other that XML can't hold (U+FFFE and U+FFFF).
 
 Each stroke is fitted as if it were alone. If any would be refused alone, or there are none, it exits
 with 2 and writes no curves. The JSON is `{"strokes":[...]}`, even for one stroke, and each entry has
@@ -117,7 +119,7 @@ The value is two numbers with a lowercase `x` between them, each within a tolera
 other value, or `--page` without `--svg`, is refused with 2.
 
 The page runs from 0 to its width in x, and from 0 to its height in y, both ends included. If a sample
-is off it, the program exits with 2, writes no curves, and names the first, as in `sample 3 of stroke
+is off it, the program exits with 2, writes no curves, and names the first in the input, as in `sample 3 of stroke
 "b" is off the page`. A tolerance or a width that's too fine is reported in its place.
 
 **The SVG is larger than the page if ink or a handle would be cut off,** as where a sample is right on
