@@ -1,7 +1,9 @@
 import math { tau }
 import vectors { vec2 }
-import ./drawings { Scribble, Zoom, letter_z, loops, polygon, scribbled, through, traced, wave }
 import ./stroke { Samples }
+import ./testing/pen_strokes {
+  Scribble, Zoom, letter_z, loops, polygon, scribbled, through, traced, wave,
+}
 
 fn corners_of(samples: Samples) -> List<Int> { detect(Trail(samples), 1.0) }
 

@@ -1,6 +1,6 @@
 import vectors { vec2 }
 import ./curve { Cubic }
-import ./drawings { through }
+import ./testing/pen_strokes { through }
 
 // The second sample is exactly 1 from the first of `two_lines`.
 fn elbow() -> Samples {

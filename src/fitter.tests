@@ -1,6 +1,6 @@
 import vectors { vec2 }
 import ./curve { Cubic }
-import ./drawings { through, traced }
+import ./testing/pen_strokes { through, traced }
 
 const right: Point = vec2(1.0, 0.0)
 

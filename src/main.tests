@@ -1,7 +1,8 @@
 // These tests run the real main on a simulated machine.
 import vectors { vec2 }
 import server/scenarios { CommandResult, run_command, start_command }
-import ./drawings { Scribble, loops, number_after, traced }
+import ./testing/pen_strokes { Scribble, loops, traced }
+import ./testing/reports { number_after }
 
 fn with_tool(scene: fn()) {
   scenarios.run(main, autostart: false, files: [("line.csv", "x,y\n0,0\n3,0\n6,0\n")], scene)

@@ -1,5 +1,5 @@
 import vectors { vec2 }
-import ./drawings { through }
+import ./testing/pen_strokes { through }
 
 fn point(pair: (i8, i8)) -> Point { vec2(F64(pair.0), F64(pair.1)) }
 

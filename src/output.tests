@@ -1,16 +1,17 @@
 import vectors { vec2 }
 import ./drawing { fit_each }
-import ./drawings {
-  Jot, Scribble, Zoom, alone, letter_z, loops, number_after, polygon, scribbled, through, traced,
-}
 import ./fitter { Fitter }
 import ./pressure { Reading }
 import ./refit { Refit }
 import ./stroke { Point, Stroke }
+import ./testing/pen_strokes {
+  Jot, Scribble, Zoom, letter_z, loops, polygon, scribbled, through, traced,
+}
+import ./testing/reports { lone_drawing, number_after }
 
 test "the curves read back exactly" (jots: Scribble) {
   refit = Refit(scribbled(jots, 1.0 / 3.0), 0.1)
-  written = json.decode<DrawnStroke>(curves(alone(refit)))
+  written = json.decode<DrawnStroke>(curves(lone_drawing(refit)))
   expect written.pieces.size == refit.fit.pieces.size
   for k, piece in refit.fit.pieces {
     [start, start_handle, end_handle, end] = written.pieces[k].points
@@ -23,23 +24,25 @@ test "the curves read back exactly" (jots: Scribble) {
 
 test "the pressure reads back exactly" (stops: List<(u16, u8)>) {
   track = stops.map(((at, press)) => Reading { at: F64(at) / 7.0, pressure: F64(press) / 255.0 })
-  expect json.decode<DrawnStroke>(curves(alone(Refit(through([(0.0, 0.0)]), 1.0), track))).pressure
-    == track
+  expect json.decode<DrawnStroke>(
+    curves(lone_drawing(Refit(through([(0.0, 0.0)]), 1.0), track))
+  ).pressure == track
 }
 
 test "a piece says whether it ends in a corner, pinned or detected" {
   var samples = traced(151, 0.0, 0, t => polygon(letter_z, t))
   samples[25].is_pinned = true
   refit = Refit(samples, 1.0)
-  expect json.decode<DrawnStroke>(curves(alone(refit))).pieces.map(piece => piece.ends_in_corner)
+  expect json.decode<DrawnStroke>(curves(lone_drawing(refit))).pieces
+      .map(piece => piece.ends_in_corner)
     == [true, true, true, false]
-  expect report(alone(refit)).lines().has("corners: 2 detected, 2 kept")
+  expect report(lone_drawing(refit)).lines().has("corners: 2 detected, 2 kept")
 }
 
 test "each piece that's saved is three handles" {
   refit = Refit(traced(200, 0.5, 1, loops), 1.0)
   saved = refit.old_pieces.size - refit.fit.pieces.size
-  expect saved > 0 and report(alone(refit)).lines().has("handles saved: {3 * saved}")
+  expect saved > 0 and report(lone_drawing(refit)).lines().has("handles saved: {3 * saved}")
 }
 
 test "an old fit that misses the stroke is reported with its true error" {
@@ -49,13 +52,13 @@ test "an old fit that misses the stroke is reported with its true error" {
   straight[0].places = [0.0, 0.5, 1.0]
   Fitter.fit_stroke.answer_next(straight)
 
-  expect report(alone(Refit(samples, 1.0))).lines()[1]
+  expect report(lone_drawing(Refit(samples, 1.0))).lines()[1]
     == "old fit (not valid): 1 piece, 4 handles, largest error 5.0000, mean error 1.6667"
 }
 
 test "a corner that's given up is reported as detected, and not as kept" {
   samples = through([(0.0, 0.0), (4.0, 2.0), (8.0, 4.0), (12.0, 2.0), (16.0, 0.0)])
-  expect report(alone(Refit(samples, 1.0))).lines().has("corners: 1 detected, 0 kept")
+  expect report(lone_drawing(Refit(samples, 1.0))).lines().has("corners: 1 detected, 0 kept")
 }
 
 // Cuts a curve into 1,000 straight steps by de Casteljau's construction, and returns their ends.
@@ -101,7 +104,7 @@ test "the report's errors are those of the curves that were written, and of the 
   (seed, tolerance) = each((1, 0.25), (2, 1.0), (3, 4.0))
   samples = traced(150, 0.5, seed, loops)
   refit = Refit(samples, tolerance)
-  written = json.decode<DrawnStroke>(curves(alone(refit))).pieces
+  written = json.decode<DrawnStroke>(curves(lone_drawing(refit))).pieces
     .map(piece => piece.points.map(xy => vec2(xy[0], xy[1])))
 
   replaced = fitter.old_pieces(samples, tolerance).map(piece => {
@@ -110,7 +113,7 @@ test "the report's errors are those of the curves that were written, and of the 
   })
 
   for (label, pieces) in [("old fit: ", replaced), ("new fit: ", written)] {
-    line = report(alone(refit)).lines().first_where(line => line.starts_with(label))
+    line = report(lone_drawing(refit)).lines().first_where(line => line.starts_with(label))
       else panic("each fit has a line")
 
     (largest, mean) = walked_errors(samples, pieces)
@@ -138,14 +141,14 @@ test "the report warns of a finished curve that swings wide" {
 
   refit = Refit(samples, 1.0)
   expect refit.fit.pieces == refit.old_pieces
-  expect report(alone(refit)).lines().last()
+  expect report(lone_drawing(refit)).lines().last()
     == "warning: the curve may stray between samples 8 and 9; pin both to keep it straight"
 }
 
 // A stroke in meters, say. Its errors are about 0.00001 and 0.000003.
 test "the errors of a stroke in small units aren't reported as 0" {
   samples = traced(150, 0.5e-5, 1, t => loops(t) * 1e-5)
-  for line in report(alone(Refit(samples, 1e-5))).lines()[1..3] {
+  for line in report(lone_drawing(Refit(samples, 1e-5))).lines()[1..3] {
     expect number_after("largest error ", line) > 0.0 and number_after("mean error ", line) > 0.0
   }
 }
@@ -155,7 +158,7 @@ test "each reported error is right to a thousandth of the tolerance, in any unit
     each(1.0, 1.6, 9.9) * each(1e-99, 1e-30, 1e-13, 1e-12, 1e-5, 1e-3, 0.01, 0.1, 1.0, 1e6, 1e96)
   samples = traced(60, 0.5 * tolerance, 1, t => loops(t / 3.0) * tolerance)
   refit = Refit(samples, tolerance)
-  lines = report(alone(refit)).lines()
+  lines = report(lone_drawing(refit)).lines()
 
   for (line, pieces) in [(lines[1], refit.old_pieces), (lines[2], refit.fit.pieces)] {
     errors = measure.errors(measure.distances(samples, pieces))
@@ -168,7 +171,7 @@ test "every count in the report is plain digits, however large" {
   zigzag = List.filled_by(1202, i => (F64(40 * i), F64(40 * (i % 2))))
   refit = Refit(traced(20 * 1201 + 1, 0.4, 0, t => polygon(zigzag, t)), 1.0)
   track = List.filled(1000, Reading { at: 0.0, pressure: 1.0 })
-  text = report(alone(refit, track))
+  text = report(lone_drawing(refit, track))
 
   // The errors are the only other numbers, and each has a decimal point.
   counts = text.words().filter(word => word[0].is_digit() and not word.contains("."))
@@ -191,7 +194,7 @@ test "each stroke of a drawing is written as it would be alone" (page: Scribbles
   strokes = page.map(jots => scribbled(jots, zoom.cell_size))
   entries = List.filled_by(strokes.size, k => {
     refit = Refit(strokes[k], 1.0)
-    text = curves(alone(refit, pressure.track(refit.fit, 0.02)))
+    text = curves(lone_drawing(refit, pressure.track(refit.fit, 0.02)))
     `{"name":` + "\"{k + 1}\"," + text.trim_end().trim_prefix(`{`)
   })
 
@@ -211,7 +214,7 @@ test "a drawing's counts are the sums of its strokes'" {
   var sums = List.filled(9, 0)
   for samples in strokes {
     refit = Refit(samples, 1.0)
-    counts = counts_in(report(alone(refit, pressure.track(refit.fit, 0.02))))
+    counts = counts_in(report(lone_drawing(refit, pressure.track(refit.fit, 0.02))))
     for k, count in counts { sums[k] += count }
   }
 

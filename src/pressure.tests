@@ -1,5 +1,5 @@
-import ./drawings { Scribble, Zoom, scribbled }
 import ./refit { Refit }
+import ./testing/pen_strokes { Scribble, Zoom, scribbled }
 
 fn evenly(pressures: [F64]) -> List<Reading> {
   List.filled_by(pressures.size, i => Reading { at: F64(i) / 8.0, pressure: pressures[i] })

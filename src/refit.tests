@@ -3,19 +3,19 @@ import random
 import sim
 import tasks
 import vectors { vec2 }
-import ./curve { Cubic }
-import ./drawings {
-  Scribble, Zoom, alone, bows, flick, in_bursts, is_ruled, is_smooth, letter_z, loops, polygon,
-  quick_arc, scribbled, stays_close, through, traced, with_jumps,
-}
 import ./drawn { DrawnStroke }
 import ./measure
 import ./output
 import ./stroke { Point, Sample }
-
-fn pinned(take samples: Samples, pins: [u8]) -> Samples {
-  for pin in pins { samples[Int(pin) % samples.size].is_pinned = true }
-  samples
+import ./testing/fake_fitters { NeighborsOnly }
+import ./testing/pen_strokes {
+  Scribble, Zoom, end_to_end, flick, in_bursts, letter_z, loops, pinned, polygon, quick_arc,
+  scribbled, through, traced, with_jumps,
+}
+import ./testing/reports { has_warning, lone_drawing, named_steps }
+import ./testing/slow_models {
+  bows, is_ruled, is_smooth, keeps_lines, pinned_joins, ruled_steps, spread, stays_close,
+  walked_straying,
 }
 
 test "any scribble keeps the rules, by an independent measure" (
@@ -40,18 +40,6 @@ test "any scribble keeps the rules, by an independent measure" (
   }
 
   expect corner_joins == (pinned_joins(samples) + refit.detected[..refit.fit.corners.size]).sorted()
-}
-
-// Returns the first sample of each rest that has a pin, other than at the stroke's ends.
-fn pinned_joins(samples: Samples) -> List<Size> {
-  var joins = List<Size>(), first = 0
-  for index in 1..samples.size {
-    if samples[index].point == samples[first].point { continue }
-    if first > 0 and samples[first..index].any(sample => sample.is_pinned) { joins.push(first) }
-    first = index
-  }
-
-  joins
 }
 
 test "the old fit is the old module's own, at the same tolerance" {
@@ -160,7 +148,7 @@ test "a valid old fit with a kink is written if the search can't match it" {
   with Fitter = NeighborsOnly { old_answer } {
     refit = Refit(samples, 1.0)
     expect refit.fit.pieces == old_answer and refit.fit.ends_in_corner(0)
-    expect output.report(alone(refit)).lines().has("corners: 0 detected, 0 kept")
+    expect output.report(lone_drawing(refit)).lines().has("corners: 0 detected, 0 kept")
   }
 }
 
@@ -185,7 +173,7 @@ test "any valid old fit that's unmatched is written, with just its kinks marked"
     expect refit.fit.pieces == old_answer and refit.fit.corners.is_empty()
     expect refit.detected.size == corners.detect(trail, 1.0).size
 
-    written = json.decode<DrawnStroke>(output.curves(alone(refit))).pieces
+    written = json.decode<DrawnStroke>(output.curves(lone_drawing(refit))).pieces
     for k in 1..written.size {
       is_kink = not is_smooth(old_answer[k - 1].curve, old_answer[k].curve)
       expect written[k - 1].ends_in_corner == is_kink
@@ -205,19 +193,6 @@ test "a fitter that ignores the search's directions stops the program" {
   with Fitter = NeighborsOnly { old_answer } {
     expect tasks.isolated(() => Refit(samples, 1.0)) fails tasks.StopReport { .. }
   }
-}
-
-type NeighborsOnly { old_answer: List<Piece> }
-
-NeighborsOnly is Fitter {
-  fn fit_run(self, xy: [F64], _leaving: Point, _arriving: Point, _tolerance: F64) -> Piece? {
-    [x0, y0, x1, y1] = xy else return none
-    (start, end) = (vec2(x0, y0), vec2(x1, y1))
-    curve = Cubic { start, start_handle: start, end_handle: end, end }
-    Piece { first: 0, last: 1, curve, places: [0.0, 1.0] }
-  }
-
-  fn fit_stroke(self, _xy: [F64], _tolerance: F64) -> List<Piece> { @old_answer }
 }
 
 test "the extremes of size and tolerance are fitted" (jots: Scribble) {
@@ -304,23 +279,6 @@ test "no finished curve swings wide without a warning, and the search's own gets
   expect wide >= 20
 }
 
-fn has_warning(refit: Refit) -> Bool { output.report(alone(refit)).contains("warning: ") }
-
-// Returns the first sample of each step that the report's last lines name, counting from 0.
-fn named_steps(refit: Refit) -> List<Int> {
-  var steps = List<Int>()
-  report = output.report(alone(refit))
-  for line in report.lines()[6..] {
-    from = line.words().get(7)?.to_int() else panic("a warning names a sample")
-    expect line
-      == "warning: the curve may stray between samples {from} and {from + 1}; "
-        + "pin both to keep it straight"
-    steps.push(from - 1)
-  }
-
-  steps
-}
-
 // Returns how many steps were named.
 fn check_warnings(refit: Refit) -> Int {
   (samples, named) = (refit.fit.samples, named_steps(refit))
@@ -382,15 +340,6 @@ test "a line that's ruled between two freehand runs stays straight" {
   refit = Refit(samples, 1.0)
   expect bows(samples, refit.fit.pieces)[2] <= 1.0
   expect refit.fit.pieces.size <= 3 and not has_warning(refit)
-}
-
-fn ruled_steps(samples: Samples) -> List<Int> {
-  List.filled_by(samples.size - 1, at => Int(at)).filter(at => is_ruled(samples, 1.0, at))
-}
-
-fn keeps_lines(samples: Samples, pieces: [Piece]) -> Bool {
-  walked = bows(samples, pieces)
-  ruled_steps(samples).all(at => walked[at] <= 1.0 + 1e-9)
 }
 
 // Pins at the lines' ends show that there's room, and so does an old fit that doesn't stray.
@@ -478,10 +427,6 @@ test "the old fit is the result if only it keeps the ruled lines straight" {
   usual = search_within(refit.old_pieces.size, trail, 1.0, corners.detect(trail, 1.0))
   expect usual is some(bent) and not keeps_lines(samples, bent.pieces)
   expect refit.fit.pieces == refit.old_pieces and keeps_lines(samples, refit.fit.pieces)
-}
-
-fn walked_straying(samples: Samples, pieces: [Piece]) -> F64 {
-  bows(samples, pieces).max() else 0.0
 }
 
 // Within a tenth of the limit, either curve is right.
@@ -618,18 +563,6 @@ fn tight_stretch(seed: Int) -> Samples {
   }
 }
 
-// Draws each stretch from where the last one ended, which is pinned.
-fn end_to_end(stretches: [Samples]) -> Samples {
-  var samples = through([(0.0, 0.0)])
-  for stretch in stretches {
-    start = samples[samples.size - 1].point
-    samples[samples.size - 1].is_pinned = true
-    samples += stretch[1..].map(sample => Sample { point: start + sample.point })
-  }
-
-  samples
-}
-
 test "a stretch between pins keeps its ruled lines straight if it does when it's run alone" {
   set_time_limit(120s)
   var beside_a_bent_line = 0
@@ -678,13 +611,6 @@ test "a stretch isn't straightened with an old fit that has a kink" {
   expect named_steps(Refit(samples, 1.0)) == [5, 8]
   Fitter.fit_stroke.answer_next(kinked)
   expect named_steps(Refit(samples, 1.0)) == [1, 5, 8]
-}
-
-// Returns how far the farthest sample is from the middle of their bounding box.
-fn spread(samples: Samples) -> F64 {
-  (xs, ys) = (samples.map(s => s.point.x).sorted(), samples.map(s => s.point.y).sorted())
-  middle = vec2(xs[0] + xs[xs.size - 1], ys[0] + ys[ys.size - 1]) / 2.0
-  samples.map(sample => (sample.point - middle).length()).max() else panic("there's a sample")
 }
 
 // Returns the pieces that the search settles on, for a stroke with no ruled line or corner.

@@ -1,5 +1,6 @@
 import vectors { vec2 }
-import ./drawings { bows, is_ruled, through, with_jumps }
+import ./testing/pen_strokes { through, with_jumps }
+import ./testing/slow_models { bows, is_ruled }
 
 fn lines_along(xs: [F64], tolerance: F64 = 1.0) -> List<Int> {
   lines(through(xs.map(x => (x, 0.0))), tolerance).keys()

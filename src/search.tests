@@ -1,9 +1,7 @@
-import ./drawings {
-  Scribble, Zoom, is_smooth, loops, scribbled, stays_close, through, traced, wave,
-}
 import ./fit { Fit }
-import ./fitter
 import ./stroke { Samples }
+import ./testing/pen_strokes { Scribble, Zoom, loops, scribbled, through, traced, wave }
+import ./testing/slow_models { is_smooth, stays_close }
 
 fn fitted(samples: Samples) -> List<Piece> {
   trail = Trail(samples)

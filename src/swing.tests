@@ -1,5 +1,6 @@
 import vectors { vec2 }
-import ./drawings { bows, through }
+import ./testing/pen_strokes { through }
+import ./testing/slow_models { bows }
 
 test "straying is what a walk along the curve finds, to a tenth of the tolerance" (
   handles: [(i8, i8); 2],

@@ -1,6 +1,6 @@
 import math { pi }
 import ./curve { Cubic }
-import ./drawings { through, traced }
+import ./testing/pen_strokes { through, traced }
 
 // The pen rests at the start, in the middle and at the end.
 fn with_rests() -> Samples {

@@ -2,11 +2,7 @@
 import math { tau }
 import random
 import vectors { vec2 }
-import ./curve { Cubic, Piece }
-import ./drawing { Drawing, FittedStroke }
-import ./pressure { Reading }
-import ./refit { Refit }
-import ./stroke { Point, Sample, Samples }
+import ../stroke { Point, Sample, Samples }
 
 pub fn through(points: [(F64, F64)]) -> Samples {
   points.map(((x, y)) => Sample { point: vec2(x, y) })
@@ -72,29 +68,6 @@ pub table Zoom | cell_size: F64 {
   sparse       | 40.0
 }
 
-// Whether the handles on the two sides of a join are in line, and neither has collapsed.
-pub fn is_smooth(before: Cubic, after: Cubic) -> Bool {
-  arriving = (before.end - before.end_handle).normalize() else return false
-  leaving = (after.start_handle - after.start).normalize() else return false
-  (arriving - leaving).length() < 1e-6
-}
-
-// Whether the curve from each sample to the next stays within their distance apart, plus the
-// tolerance, of the point midway between them.
-pub fn stays_close(samples: Samples, tolerance: F64, piece: Piece) -> Bool {
-  for offset in 1..piece.places.size {
-    (from, to) = (samples[piece.first + offset - 1].point, samples[piece.first + offset].point)
-    (low, high) = (piece.places[offset - 1], piece.places[offset])
-    for step in 0..=8 {
-      point = piece.curve.at(low + (high - low) * F64(step) / 8.0)
-      is_close = (point - from.mix(to, 0.5)).length() <= (to - from).length() + tolerance + 1e-9
-      if not is_close { return false }
-    }
-  }
-
-  true
-}
-
 // Goes along straight lines between these vertices, and spends as long on each.
 pub fn polygon(vertices: [(F64, F64)], t: F64) -> Point {
   sides = vertices.size - 1
@@ -104,14 +77,6 @@ pub fn polygon(vertices: [(F64, F64)], t: F64) -> Point {
 }
 
 pub const letter_z: List<(F64, F64)> = [(0.0, 0.0), (80.0, 0.0), (0.0, 60.0), (80.0, 60.0)]
-
-pub fn alone(refit: Refit, track: [Reading] = []) -> Drawing { [FittedStroke { refit, track }] }
-
-// Reads a number from a line of the report.
-pub fn number_after(label: Str, line: Str) -> F64 {
-  rest = line.cut_text(label).1 else panic("the line has the label")
-  rest.cut(',').0.to_float() else panic("a number follows it")
-}
 
 // Short freehand runs, with rests and a few pins, and up to three jumps between them. Most of the
 // jumps are ruled lines, but some are too short, or come two in a row.
@@ -158,36 +123,19 @@ pub fn in_bursts(seed: Int, count: Size) -> Samples {
   samples
 }
 
-// A slow model of the rule for a ruled line, for the step from this sample to the next.
-pub fn is_ruled(samples: Samples, tolerance: F64, at: Size) -> Bool {
-  (from, to) = (samples[at].point, samples[at + 1].point)
-  before = samples[..at].last_where(sample => sample.point != from)?.point else from
-  after = samples[at + 1..].first_where(sample => sample.point != to)?.point else to
-  length = (to - from).length()
-  length >= 20.0 * tolerance
-    and length >= 10.0 * (from - before).length()
-    and length >= 10.0 * (after - to).length()
+pub fn pinned(take samples: Samples, pins: [u8]) -> Samples {
+  for pin in pins { samples[Int(pin) % samples.size].is_pinned = true }
+  samples
 }
 
-// Walks the curve from each sample to the next, and returns how far it gets from their segment.
-pub fn bows(samples: Samples, pieces: [Piece]) -> List<F64> {
-  var found = List<F64>()
-  for piece in pieces {
-    for offset in 1..piece.places.size {
-      (from, to) = (samples[piece.first + offset - 1].point, samples[piece.first + offset].point)
-      (low, high) = (piece.places[offset - 1], piece.places[offset])
-      way = (to - from).normalize_or_zero()
-
-      var farthest = 0.0
-      for step in 0..=200 {
-        point = piece.curve.at(low + (high - low) * F64(step) / 200.0)
-        nearest = from + way * (point - from).dot(way).clamp(0.0, (to - from).length())
-        farthest = max(farthest, (point - nearest).length())
-      }
-
-      found.push(farthest)
-    }
+// Draws each stretch from where the last one ended, which is pinned.
+pub fn end_to_end(stretches: [Samples]) -> Samples {
+  var samples = through([(0.0, 0.0)])
+  for stretch in stretches {
+    start = samples[samples.size - 1].point
+    samples[samples.size - 1].is_pinned = true
+    samples += stretch[1..].map(sample => Sample { point: start + sample.point })
   }
 
-  found
+  samples
 }
