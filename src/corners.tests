@@ -2,7 +2,7 @@ import math { tau }
 import vectors { vec2 }
 import ./stroke { Samples }
 import ./testing/pen_strokes {
-  Scribble, Zoom, letter_z, loops, polygon, scribbled, through, traced, wave,
+  Scribble, Zoom, loops, polygon, scribbled, through, traced, traced_z, wave,
 }
 
 fn corners_of(samples: Samples) -> List<Int> { detect(Trail(samples), 1.0) }
@@ -27,7 +27,7 @@ test "a gentle turn isn't a corner" {
 }
 
 test "corners are found through a shaking hand" {
-  found = corners_of(traced(151, 0.5, each(0..20), t => polygon(letter_z, t))).sorted()
+  found = corners_of(traced_z(0.5, each(0..20))).sorted()
   expect found.size == 2 and (found[0] - 50).abs() <= 1 and (found[1] - 100).abs() <= 1
 }
 

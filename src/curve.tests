@@ -1,30 +1,22 @@
 import vectors { vec2 }
-
-fn point(pair: (i8, i8)) -> Point { vec2(F64(pair.0), F64(pair.1)) }
+import ./testing/cubics { cubic_with, grid_cubic, point_of }
+import ./testing/slow_models { de_casteljau }
 
 // A Fit's claims rest on `at`, so it's compared with a different construction.
 test "a cubic agrees with de Casteljau's construction" (controls: [(i8, i8); 4], step: u8) {
-  [a, b, c, d] = controls.map(point) else panic("there are four")
-  t = F64(step) / 255.0
-  (ab, bc, cd) = (a.mix(b, t), b.mix(c, t), c.mix(d, t))
-  expected = ab.mix(bc, t).mix(bc.mix(cd, t), t)
-
-  cubic = Cubic { start: a, start_handle: b, end_handle: c, end: d }
-  expect (cubic.at(t) - expected).length() < 1e-10
-  expect cubic.at(0.0) == a and cubic.at(1.0) == d
+  (cubic, t) = (grid_cubic(controls), F64(step) / 255.0)
+  expect (cubic.at(t) - de_casteljau(controls.map(point_of), t)).length() < 1e-10
+  expect cubic.at(0.0) == point_of(controls[0]) and cubic.at(1.0) == point_of(controls[3])
 }
 
 test "a part follows the curve that it was cut from" (controls: [(i8, i8); 4], step: u8) {
-  [a, b, c, d] = controls.map(point) else panic("there are four")
-  cubic = Cubic { start: a, start_handle: b, end_handle: c, end: d }
-  t = F64(step) / 255.0
+  (cubic, t) = (grid_cubic(controls), F64(step) / 255.0)
   expect (cubic.part(0.25, 0.75).at(t) - cubic.at(0.25 + t / 2.0)).length() < 1e-10
 }
 
 test "the extremes reach just as far as a walk along the curve" (controls: [(i8, i8); 4]) {
   size = each(1.0, 0.1, 1e-100, 1e100)
-  [a, b, c, d] = controls.map(pair => point(pair) * size) else panic("there are four")
-  cubic = Cubic { start: a, start_handle: b, end_handle: c, end: d }
+  cubic = cubic_with(controls.map(pair => point_of(pair) * size))
   walk = List.filled_by(501, step => cubic.at(F64(step) / 500.0))
 
   for way in [vec2(1.0, 0.0), vec2(-1.0, 0.0), vec2(0.0, 1.0), vec2(0.0, -1.0)] {

@@ -1,5 +1,5 @@
 import vectors { vec2 }
-import ./curve { Cubic }
+import ./testing/cubics { straight_cubic }
 import ./testing/pen_strokes { through }
 
 // The second sample is exactly 1 from the first of `two_lines`.
@@ -8,9 +8,7 @@ fn elbow() -> Samples {
 }
 
 fn line(first: Size, start: Point, end: Point) -> Piece {
-  third = (end - start) / 3.0
-  curve = Cubic { start, start_handle: start + third, end_handle: end - third, end }
-  Piece { first, last: first + 2, curve, places: [0.0, 0.5, 1.0] }
+  Piece { first, last: first + 2, curve: straight_cubic(start, end), places: [0.0, 0.5, 1.0] }
 }
 
 fn two_lines() -> List<Piece> {

@@ -1,6 +1,6 @@
 import vectors { vec2 }
 import ./curve { Cubic }
-import ./testing/pen_strokes { through, traced }
+import ./testing/pen_strokes { still_pen, through, traced }
 
 const right: Point = vec2(1.0, 0.0)
 
@@ -31,7 +31,7 @@ test "the old rule splits at the worst point" {
 }
 
 test "a pen that never moves gives one piece" {
-  dot = through(List.filled(each(1, 2, 5), (3.0, 4.0)))
+  dot = still_pen(each(1, 2, 5))
   [piece] = old_pieces(dot, 1.0) else panic("there's one piece")
   expect piece.curve.at(0.5) == vec2(3.0, 4.0)
 }

@@ -1,34 +1,28 @@
 import vectors { vec2 }
+import ./testing/cubics { cubic_with, grid_cubic, point_of }
 import ./testing/pen_strokes { through }
 
-fn point(pair: (i8, i8)) -> Point { vec2(F64(pair.0), F64(pair.1)) }
-
-fn cubic(controls: [(i8, i8); 4]) -> Cubic {
-  [start, start_handle, end_handle, end] = controls.map(point) else panic("there are four")
-  Cubic { start, start_handle, end_handle, end }
-}
-
 test "the distance agrees with a walk along the curve" (controls: [(i8, i8); 4], to: (i8, i8)) {
-  curve = cubic(controls)
+  curve = grid_cubic(controls)
   var nearest = F64.infinity(), longest_step = 0.0
   for step in 0..=4000 {
     here = curve.at(F64(step) / 4000.0)
-    nearest = min(nearest, (here - point(to)).length())
+    nearest = min(nearest, (here - point_of(to)).length())
     longest_step = max(longest_step, (here - curve.at(F64(max(step - 1, 0)) / 4000.0)).length())
   }
 
-  expect nearest - longest_step - 1e-9 <= distance_to(curve, point(to)) <= nearest + 1e-9
+  expect nearest - longest_step - 1e-9 <= distance_to(curve, point_of(to)) <= nearest + 1e-9
 }
 
 // Where a curve comes to a stop, as at a cusp, its parameter is found less precisely.
 test "a point on the curve has no error" (controls: [(i8, i8); 4], step: u8) {
-  curve = cubic(controls)
+  curve = grid_cubic(controls)
   expect distance_to(curve, curve.at(F64(step) / 255.0)) < 1e-6
 }
 
 test "errors don't depend on where the fitter says that the samples are" {
   samples = through([(0.0, 0.0), (2.0, 3.0), (5.0, -1.0), (9.0, 0.0)])
-  curve = cubic([(0, 0), (3, 0), (6, 0), (9, 0)])
+  curve = grid_cubic([(0, 0), (3, 0), (6, 0), (9, 0)])
   measured =
     errors(distances(samples, [Piece { first: 0, last: 3, curve, places: [0.0, 0.9, 0.9, 1.0] }]))
   expect measured.largest.is_near(3.0, 1e-12) and measured.mean.is_near(1.0, 1e-12)
@@ -36,7 +30,7 @@ test "errors don't depend on where the fitter says that the samples are" {
 
 test "a sample that no piece stands for has an infinite error" {
   samples = through([(0.0, 0.0), (9.0, 0.0)])
-  curve = cubic([(0, 0), (3, 0), (6, 0), (9, 0)])
+  curve = grid_cubic([(0, 0), (3, 0), (6, 0), (9, 0)])
   expect errors(distances(samples, [Piece { first: 1, last: 7, curve, places: [] }])).largest
     == F64.infinity()
 }
@@ -57,9 +51,6 @@ test "a long handle doesn't blur the distance at the curve's other end" {
 
 // Tenths aren't exact, so there rounding can hide the slope's change of sign from both halves.
 test "the point where a curve's halves meet has no error" (controls: [(i8, i8); 4]) {
-  [start, start_handle, end_handle, end] =
-    controls.map(pair => point(pair) / 10.0) else panic("there are four")
-
-  curve = Cubic { start, start_handle, end_handle, end }
+  curve = cubic_with(controls.map(pair => point_of(pair) / 10.0))
   expect distance_to(curve, curve.at(0.5)) < 1e-9
 }

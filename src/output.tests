@@ -3,11 +3,13 @@ import ./drawing { fit_each }
 import ./fitter { Fitter }
 import ./pressure { Reading }
 import ./refit { Refit }
-import ./stroke { Point, Stroke }
+import ./stroke { Stroke }
 import ./testing/pen_strokes {
-  Jot, Scribble, Zoom, letter_z, loops, polygon, scribbled, through, traced,
+  Scribble, Zoom, bump, loops, peak, polygon, scribbled, staple_with_rests, through, traced,
+  traced_z,
 }
-import ./testing/reports { lone_drawing, number_after }
+import ./testing/reports { lone_drawing, number_after, step_warning }
+import ./testing/slow_models { walked_errors }
 
 test "the curves read back exactly" (jots: Scribble) {
   refit = Refit(scribbled(jots, 1.0 / 3.0), 0.1)
@@ -30,7 +32,7 @@ test "the pressure reads back exactly" (stops: List<(u16, u8)>) {
 }
 
 test "a piece says whether it ends in a corner, pinned or detected" {
-  var samples = traced(151, 0.0, 0, t => polygon(letter_z, t))
+  var samples = traced_z()
   samples[25].is_pinned = true
   refit = Refit(samples, 1.0)
   expect json.decode<DrawnStroke>(curves(lone_drawing(refit))).pieces
@@ -45,59 +47,20 @@ test "each piece that's saved is three handles" {
   expect saved > 0 and report(lone_drawing(refit)).lines().has("handles saved: {3 * saved}")
 }
 
-test "an old fit that misses the stroke is reported with its true error" {
-  samples = scribbled([Jot { x: 0, y: 0 }, Jot { x: 3, y: 5 }, Jot { x: 6, y: 0 }], 1.0)
-  var straight = fitter.old_pieces([samples[0], samples[2]], 1.0)
-  straight[0].last = 2
-  straight[0].places = [0.0, 0.5, 1.0]
-  Fitter.fit_stroke.answer_next(straight)
+// An old fit that runs straight from one end of the peak to the other.
+fn missing_the_peak() -> List<Piece> {
+  straight = fitter.old_pieces([peak()[0], peak()[2]], 1.0)[0]
+  [Piece { ..straight, last: 2, places: [0.0, 0.5, 1.0] }]
+}
 
-  expect report(lone_drawing(Refit(samples, 1.0))).lines()[1]
+test "an old fit that misses the stroke is reported with its true error" {
+  Fitter.fit_stroke.answer_next(missing_the_peak())
+  expect report(lone_drawing(Refit(peak(), 1.0))).lines()[1]
     == "old fit (not valid): 1 piece, 4 handles, largest error 5.0000, mean error 1.6667"
 }
 
 test "a corner that's given up is reported as detected, and not as kept" {
-  samples = through([(0.0, 0.0), (4.0, 2.0), (8.0, 4.0), (12.0, 2.0), (16.0, 0.0)])
-  expect report(lone_drawing(Refit(samples, 1.0))).lines().has("corners: 1 detected, 0 kept")
-}
-
-// Cuts a curve into 1,000 straight steps by de Casteljau's construction, and returns their ends.
-fn polyline(controls: [Point]) -> List<Point> {
-  List.filled_by(1001, step => {
-    var points = copy controls
-    while points.size > 1 {
-      points =
-        List.filled_by(points.size - 1, i => points[i].mix(points[i + 1], F64(step) / 1000.0))
-    }
-
-    points[0]
-  })
-}
-
-fn distance_to_polyline(point: Point, line: [Point]) -> F64 {
-  var nearest = F64.infinity()
-  for k in 1..line.size {
-    way = line[k] - line[k - 1]
-    share = ((point - line[k - 1]).dot(way) / way.length_squared()).clamp(0.0, 1.0)
-    nearest = min(nearest, (line[k - 1] + way * share - point).length())
-  }
-
-  nearest
-}
-
-// Returns the largest error and the mean, given each piece's four points. The samples have to be
-// distinct, since a piece's end is all that says which samples it stands for.
-fn walked_errors(samples: Samples, pieces: [List<Point>]) -> (F64, F64) {
-  var distances: List<F64> = [0.0]
-  for controls in pieces {
-    line = polyline(controls)
-    for sample in samples[distances.size..] {
-      distances.push(distance_to_polyline(sample.point, line))
-      if sample.point == controls[3] { break }
-    }
-  }
-
-  (distances.max() else panic("there's a sample"), distances.sum() / F64(samples.size))
+  expect report(lone_drawing(Refit(bump(), 1.0))).lines().has("corners: 1 detected, 0 kept")
 }
 
 test "the report's errors are those of the curves that were written, and of the old ones" {
@@ -141,8 +104,7 @@ test "the report warns of a finished curve that swings wide" {
 
   refit = Refit(samples, 1.0)
   expect refit.fit.pieces == refit.old_pieces
-  expect report(lone_drawing(refit)).lines().last()
-    == "warning: the curve may stray between samples 8 and 9; pin both to keep it straight"
+  expect report(lone_drawing(refit)).lines().last() == step_warning(8)
 }
 
 // A stroke in meters, say. Its errors are about 0.00001 and 0.000003.
@@ -204,12 +166,7 @@ test "each stroke of a drawing is written as it would be alone" (page: Scribbles
 fn counts_in(text: Str) -> List<Int> { text.words().filter_map(word => word.to_int()) }
 
 test "a drawing's counts are the sums of its strokes'" {
-  strokes = [
-    traced(151, 0.0, 0, t => polygon(letter_z, t)),
-    through([(0.0, 0.0), (4.0, 2.0), (8.0, 4.0), (12.0, 2.0), (16.0, 0.0)]),
-    traced(100, 0.5, 1, loops),
-    through([(5.0, 5.0)]),
-  ]
+  strokes = [traced_z(), bump(), traced(100, 0.5, 1, loops), through([(5.0, 5.0)])]
 
   var sums = List.filled(9, 0)
   for samples in strokes {
@@ -222,24 +179,16 @@ test "a drawing's counts are the sums of its strokes'" {
 }
 
 test "a drawing's errors are over all its samples, and one old fit that isn't valid marks it" {
-  peak = through([(0.0, 0.0), (3.0, 5.0), (6.0, 0.0)])
-  var straight = fitter.old_pieces([peak[0], peak[2]], 1.0)
-  straight[0].last = 2
-  straight[0].places = [0.0, 0.5, 1.0]
-  Fitter.fit_stroke.answer_next(straight)
-
-  var strokes = numbered([peak, through([(0.0, 0.0), (9.0, 0.0)]), through([(1.0, 1.0)])])
+  Fitter.fit_stroke.answer_next(missing_the_peak())
+  var strokes = numbered([peak(), through([(0.0, 0.0), (9.0, 0.0)]), through([(1.0, 1.0)])])
   strokes.swap(0, each(0..3))
   expect report(strokes).lines()[2]
     == "old fit (not valid): 3 pieces, 12 handles, largest error 5.0000, mean error 0.8333"
 }
 
 test "a drawing's warnings come last, in order, and count samples within their stroke" {
-  staple = [(0.0, 0.0), (0.0, 9.0), (0.0, 9.0), (300.0, 9.0), (300.0, 9.0), (300.0, 0.0)]
-  strokes = [through([(0.0, 0.0)] + staple), through([(0.0, 0.0), (3.0, 0.0)]), through(staple)]
-  advice = "pin both to keep it straight"
-  expect report(numbered(strokes)).lines()[7..].join("\n") == """
-    warning: in stroke "1", the curve may stray between samples 4 and 5; {advice}
-    warning: in stroke "3", the curve may stray between samples 3 and 4; {advice}
-    """
+  staple = staple_with_rests()
+  strokes: List<Samples> = [staple[..1] + staple, through([(0.0, 0.0), (3.0, 0.0)]), staple]
+  expect report(numbered(strokes)).lines()[7..].join("\n")
+    == step_warning(4, stroke: "1") + "\n" + step_warning(3, stroke: "3")
 }

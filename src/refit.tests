@@ -9,8 +9,9 @@ import ./output
 import ./stroke { Point, Sample }
 import ./testing/fake_fitters { NeighborsOnly }
 import ./testing/pen_strokes {
-  Scribble, Zoom, end_to_end, flick, in_bursts, letter_z, loops, pinned, polygon, quick_arc,
-  scribbled, through, traced, with_jumps,
+  Scribble, Zoom, arc_that_jogs, bump, end_to_end, flick, hard_line, in_bursts, line_between_runs,
+  line_then_staple, loops, moved, pinned, quick_arc, scribbled, staple, through, traced, traced_z,
+  with_jumps,
 }
 import ./testing/reports { has_warning, lone_drawing, named_steps }
 import ./testing/slow_models {
@@ -48,20 +49,19 @@ test "the old fit is the old module's own, at the same tolerance" {
 }
 
 test "a Z is three pieces that meet at its corners" {
-  refit = Refit(traced(151, 0.3, each(0..5), t => polygon(letter_z, t)), 1.0)
+  refit = Refit(traced_z(0.3, each(0..5)), 1.0)
   expect refit.fit.pieces.map(piece => piece.last) == [50, 100, 150]
   expect refit.old_pieces.size > 3
 }
 
 test "a corner is given up if the old fit does without it" {
-  // The turn is 53 degrees, and the old module rounds it off with a single curve.
-  refit = Refit(through([(0.0, 0.0), (4.0, 2.0), (8.0, 4.0), (12.0, 2.0), (16.0, 0.0)]), 1.0)
+  refit = Refit(bump(), 1.0)
   expect refit.old_pieces.size == 1 and refit.fit.pieces.size == 1
   expect refit.detected == [2] and refit.fit.corners.is_empty()
 }
 
 test "the bluntest corner is the first to be given up" {
-  samples = through([(0.0, 0.0), (4.0, 2.0), (8.0, 4.0), (12.0, 2.0), (16.0, 0.0), (16.0, 20.0)])
+  samples = bump() + through([(16.0, 20.0)])
   trail = Trail(samples)
   detected = corners.detect(trail, 1.0)
   expect detected == [4, 2]
@@ -79,7 +79,7 @@ fn bumps_and_a_right_angle(bumps: Size) -> Samples {
       + List.filled_by(21, i => (F64(16 * bumps + 5 * min(i, 10)), F64(5 * max(i - 10, 0))))
   )
 
-  for bump in 1..=bumps { samples[4 * bump].is_pinned = true }
+  for k in 1..=bumps { samples[4 * k].is_pinned = true }
   samples
 }
 
@@ -127,7 +127,7 @@ test "a valid old fit is kept if the search can't match it" {
 }
 
 test "an old fit that's kept is smooth, and has none of the corners that were detected" {
-  samples = traced(151, 0.0, 0, t => polygon(letter_z, t))
+  samples = traced_z()
   with Fitter = NeighborsOnly { old_answer: fitter.old_pieces(samples, 1.0) } {
     refit = Refit(samples, 1.0)
     pieces = refit.fit.pieces
@@ -204,10 +204,8 @@ test "the extremes of size and tolerance are fitted" (jots: Scribble) {
 
 // Floats near 1e16 are 2 apart, so handles there are rounded askew, or away altogether.
 test "rounding isn't taken for a kink in either fit" (jots: Scribble, zoom: Zoom) {
-  var samples = scribbled(jots, zoom.cell_size)
   offset = each(1e9, 1e13, 1e15, 1e16, 1e17)
-  for edit sample in samples { sample.point += vec2(offset, -offset) }
-
+  samples = moved(scribbled(jots, zoom.cell_size), vec2(offset, -offset))
   refit = Refit(samples, each(1e-6, 1.0))
   expect Fit.checked(samples, refit.fit.tolerance, refit.old_pieces, Set()) is not none
 }
@@ -326,17 +324,7 @@ test "each step that strays is named once, in order, and pinning it makes it str
 }
 
 test "a line that's ruled between two freehand runs stays straight" {
-  samples = through([
-    (0.0, 0.0),
-    (5.0, 2.0),
-    (11.0, 2.0),
-    (311.0, 2.0),
-    (312.0, -1.0),
-    (312.0, -4.0),
-    (310.0, -10.0),
-    (308.0, -12.0),
-  ])
-
+  samples = line_between_runs()
   refit = Refit(samples, 1.0)
   expect bows(samples, refit.fit.pieces)[2] <= 1.0
   expect refit.fit.pieces.size <= 3 and not has_warning(refit)
@@ -422,7 +410,7 @@ test "where no bent stretch can be straightened, the curve is the one that ignor
 }
 
 test "the old fit is the result if only it keeps the ruled lines straight" {
-  samples = through([(0.0, 0.0), (-4.0, 3.0), (-297.0, 214.0), (-301.0, 219.0), (-301.0, 220.0)])
+  samples = hard_line()
   (refit, trail) = (Refit(samples, 1.0), Trail(samples))
   usual = search_within(refit.old_pieces.size, trail, 1.0, corners.detect(trail, 1.0))
   expect usual is some(bent) and not keeps_lines(samples, bent.pieces)
@@ -463,9 +451,7 @@ test "the old fit replaces just a curve that gains nothing and strays farther by
 }
 
 test "an old fit with a kink away from a pin doesn't replace a curve that strays" {
-  samples =
-    through([(400.0, 400.0), (393.56, 395.23), (348.64, 361.67), (227.97, 268.89), (-1.76, 81.11)])
-
+  samples = arc_that_jogs()
   var kinked = fitter.old_pieces(samples, 1.0)
   kinked[1].curve.start_handle.y += 0.5
   Fitter.fit_stroke.answer_next(kinked)
@@ -525,35 +511,14 @@ test "a short stroke's many ruled lines are straightened, even if it takes the u
 }
 
 test "a ruled line that can't be straightened doesn't bend one across a pin" {
-  samples = through([
-    (0.0, 0.0),
-    (5.0, 2.0),
-    (11.0, 2.0),
-    (311.0, 2.0),
-    (312.0, -1.0),
-    (312.0, -4.0),
-    (310.0, -10.0),
-    (308.0, -12.0),
-    (308.0, -21.0),
-    (608.0, -21.0),
-    (608.0, -12.0),
-  ])
-
-  refit = Refit(pinned(samples, [7]), 1.0)
+  samples = line_then_staple()
+  refit = Refit(samples, 1.0)
   expect bows(samples, refit.fit.pieces)[2] <= 1.0
   expect refit.fit.pieces.size <= 4 and named_steps(refit) == [8]
 }
 
-// Its one old piece can't keep its line straight.
-fn staple() -> Samples {
-  through([(0.0, 0.0), (0.0, 9.0), (300.0, 9.0), (300.0, 0.0)])
-}
-
-// It needs another stretch's spare piece to keep its corner.
-fn bump() -> Samples {
-  through([(0.0, 0.0), (4.0, 2.0), (8.0, 4.0), (12.0, 2.0), (16.0, 0.0)])
-}
-
+// A staple's one old piece can't keep its line straight, and a bump needs another stretch's spare
+// piece to keep its corner.
 fn tight_stretch(seed: Int) -> Samples {
   var rng = random.new(seed)
   match rng.below(5) {
@@ -602,7 +567,7 @@ test "a corner gives back the piece that another stretch needs for its ruled lin
 }
 
 test "a stretch isn't straightened with an old fit that has a kink" {
-  first = through([(0.0, 0.0), (-4.0, 3.0), (-297.0, 214.0), (-301.0, 219.0), (-301.0, 220.0)])
+  first = hard_line()
   var kinked = fitter.old_pieces(first, 1.0)
   kinked[1].curve.start_handle.y += 0.01
   expect is_valid(first, 1.0, kinked) and keeps_lines(first, kinked)
@@ -622,10 +587,8 @@ fn searched_pieces(refit: Refit) -> List<Piece> {
 test "any tap is one piece with no warning, and that's the search's if it found one" (
   jots: Scribble,
 ) {
-  var samples = scribbled(jots, each(1.0, 0.1))
-  offset = each(0.0, 1e6)
-  for edit sample in samples { sample.point += vec2(offset, -offset) }
-
+  (cell_size, offset) = (each(1.0, 0.1), each(0.0, 1e6))
+  samples = moved(scribbled(jots, cell_size), vec2(offset, -offset))
   refit = Refit(samples, max(spread(samples), 0.01) * each(1.000001, 1.3))
   expect refit.fit.pieces.size == 1 and not has_warning(refit)
   expect measure.errors(measure.distances(samples, refit.fit.pieces)).largest <= refit.fit.tolerance
@@ -644,9 +607,7 @@ test "a stroke with a pin, or a sample that's the whole tolerance from the middl
 test "a tap that's within the tolerance by only its last digit still keeps the rules" (
   jots: Scribble,
 ) {
-  var samples = scribbled(jots, 0.1)
-  for edit sample in samples { sample.point += vec2(100.0, 100.0) }
-
+  samples = moved(scribbled(jots, 0.1), vec2(100.0, 100.0))
   tolerance = max(spread(samples), 0.01).nextafter(1.0)
   refit = Refit(samples, tolerance)
   expect refit.fit.pieces.size == 1 or refit.fit.pieces == searched_pieces(refit)

@@ -1,10 +1,9 @@
 import random
 import vectors { vec2 }
-import ./curve { Cubic }
+import ./testing/cubics { grid_cubic }
 
 fn leg(from: Join, to: Join, misfit: Int) -> Leg {
-  dot = vec2(0.0, 0.0)
-  curve = Cubic { start: dot, start_handle: dot, end_handle: dot, end: dot }
+  curve = grid_cubic([(0, 0); 4])
   piece = Piece { first: from.at, last: to.at, curve, places: [] }
   Leg { from, to, piece, misfit: F64(misfit) }
 }

@@ -1,4 +1,4 @@
-import vectors { vec2 }
+import ./testing/cubics { grid_cubic }
 import ./testing/pen_strokes { through, with_jumps }
 import ./testing/slow_models { bows, is_ruled }
 
@@ -25,13 +25,7 @@ test "the ruled lines are those of a slow model" {
 
 test "a line is bent just if a walk along the curve leaves the tolerance" (handles: [(i8, i8); 2]) {
   samples = through([(0.0, 0.0), (60.0, 0.0)])
-  curve = Cubic {
-    start: samples[0].point,
-    start_handle: vec2(F64(handles[0].0), F64(handles[0].1)),
-    end_handle: vec2(F64(handles[1].0), F64(handles[1].1)),
-    end: samples[1].point,
-  }
-
+  curve = grid_cubic([(0, 0), handles[0], handles[1], (60, 0)])
   piece = Piece { first: 0, last: 1, curve, places: [0.0, 1.0] }
   bow = bows(samples, [piece])[0]
   expect is_bent(samples, bow - 1e-9, piece, 0) and not is_bent(samples, bow + 0.02, piece, 0)

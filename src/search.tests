@@ -1,6 +1,6 @@
 import ./fit { Fit }
 import ./stroke { Samples }
-import ./testing/pen_strokes { Scribble, Zoom, loops, scribbled, through, traced, wave }
+import ./testing/pen_strokes { Scribble, Zoom, loops, scribbled, still_pen, traced, wave }
 import ./testing/slow_models { is_smooth, stays_close }
 
 fn fitted(samples: Samples) -> List<Piece> {
@@ -40,6 +40,4 @@ test "a long straight line from a shaky hand is one piece" {
   expect fitted(traced(1000, 0.3, each(0..10), t => vec2(1500.0 * t, 500.0 * t))).size == 1
 }
 
-test "a pen that never moves gives one piece" {
-  expect fitted(through(List.filled(each(1, 2, 5), (3.0, 4.0)))).size == 1
-}
+test "a pen that never moves gives one piece" { expect fitted(still_pen(each(1, 2, 5))).size == 1 }

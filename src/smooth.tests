@@ -1,17 +1,12 @@
 import math { pi }
 import vectors { vec2 }
-
-// A straight curve whose handles are each a third of its length.
-fn line(start: Point, end: Point) -> Cubic {
-  third = (end - start) / 3.0
-  Cubic { start, start_handle: start + third, end_handle: end - third, end }
-}
+import ./testing/cubics { straight_cubic }
 
 fn toward(angle: F64) -> Point { vec2(angle.cos(), angle.sin()) }
 
 fn is_smooth_turn(join: Point, length: F64, heading: F64, turn: F64) -> Bool {
-  before = line(join - toward(heading) * length, join)
-  is_smooth_join(before, line(join, join + toward(heading + turn) * (2.0 * length)))
+  before = straight_cubic(join - toward(heading) * length, join)
+  is_smooth_join(before, straight_cubic(join, join + toward(heading + turn) * (2.0 * length)))
 }
 
 test "a join may turn by a millionth of a radian, at any size" (heading: i8) {
@@ -29,7 +24,8 @@ test "far from the origin, a join may turn by about as much as rounding would tu
 
 test "a handle of no length is a kink, unless rounding could have swallowed it" {
   (x, is_excused) = each((0.0, false), (1e6, false), (1e15, true))
-  var before = line(vec2(x - 3.0, 0.0), vec2(x, 0.0)), after = line(vec2(x, 0.0), vec2(x, 3.0))
+  var before = straight_cubic(vec2(x - 3.0, 0.0), vec2(x, 0.0))
+  var after = straight_cubic(vec2(x, 0.0), vec2(x, 3.0))
   (before_collapses, after_collapses) = each((true, false), (false, true), (true, true))
   if before_collapses { before.end_handle = before.end }
   if after_collapses { after.start_handle = after.start }
@@ -37,8 +33,8 @@ test "a handle of no length is a kink, unless rounding could have swallowed it" 
 }
 
 test "a handle whose square overflows still has a direction" {
-  before = line(vec2(-3.0, 0.0), vec2(0.0, 0.0))
-  after = line(vec2(0.0, 0.0), vec2(3.0, 0.0))
+  before = straight_cubic(vec2(-3.0, 0.0), vec2(0.0, 0.0))
+  after = straight_cubic(vec2(0.0, 0.0), vec2(3.0, 0.0))
   expect is_smooth_join(before, Cubic { ..after, start_handle: vec2(1e200, 0.0) })
   expect not is_smooth_join(before, Cubic { ..after, start_handle: vec2(1e200, 1e199) })
 }
@@ -46,7 +42,7 @@ test "a handle whose square overflows still has a direction" {
 // The old fitter squares lengths, and a square below about 1e-308 loses its digits.
 test "a handle of no length is excused on a piece that's too short to square" {
   (length, is_excused) = each((1e-160, true), (1e-140, false))
-  before = line(vec2(-3.0, 0.0), vec2(0.0, 0.0))
-  after = line(vec2(0.0, 0.0), vec2(length, 0.0))
+  before = straight_cubic(vec2(-3.0, 0.0), vec2(0.0, 0.0))
+  after = straight_cubic(vec2(0.0, 0.0), vec2(length, 0.0))
   expect is_smooth_join(before, Cubic { ..after, start_handle: after.start }) == is_excused
 }

@@ -1,5 +1,5 @@
 import math { pi }
-import ./curve { Cubic }
+import ./testing/cubics { grid_cubic }
 import ./testing/pen_strokes { through, traced }
 
 // The pen rests at the start, in the middle and at the end.
@@ -19,8 +19,7 @@ test "a rest is one spot, which is pinned if any of its samples is" {
 
 test "every sample of a rest gets its spot's place" {
   trail = Trail(with_rests())
-  dot = vec2(0.0, 0.0)
-  curve = Cubic { start: dot, start_handle: dot, end_handle: dot, end: dot }
+  curve = grid_cubic([(0, 0); 4])
   expect trail.over_samples(Piece { first: 0, last: 2, curve, places: [0.0, 0.5, 1.0] })
     == Piece { first: 0, last: 3, curve, places: [0.0, 0.0, 0.5, 1.0] }
   expect trail.over_samples(Piece { first: 2, last: 3, curve, places: [0.0, 1.0] })

@@ -14,6 +14,13 @@ pub fn number_after(label: Str, line: Str) -> F64 {
   rest.cut(',').0.to_float() else panic("a number follows it")
 }
 
+// The report's line about the step from this sample to the next, counting from 1.
+pub fn step_warning(from: Int, stroke: Str? = none) -> Text {
+  place = if stroke is some(name) { "in stroke \"{name}\", " } else { "" }
+  "warning: {place}the curve may stray between samples {from} and {from + 1}; "
+    + "pin both to keep it straight"
+}
+
 pub fn has_warning(refit: Refit) -> Bool {
   output.report(lone_drawing(refit)).contains("warning: ")
 }
@@ -24,9 +31,7 @@ pub fn named_steps(refit: Refit) -> List<Int> {
   report = output.report(lone_drawing(refit))
   for line in report.lines()[6..] {
     from = line.words().get(7)?.to_int() else panic("a warning names a sample")
-    expect line
-      == "warning: the curve may stray between samples {from} and {from + 1}; "
-        + "pin both to keep it straight"
+    expect line == step_warning(from)
     steps.push(from - 1)
   }
 

@@ -2,7 +2,7 @@
 // that they check, so that one slip can't change both.
 import vectors { vec2 }
 import ../curve { Cubic, Piece }
-import ../stroke { Samples }
+import ../stroke { Point, Samples }
 
 // Whether the handles on the two sides of a join are in line, and neither has collapsed.
 pub fn is_smooth(before: Cubic, after: Cubic) -> Bool {
@@ -91,4 +91,40 @@ pub fn spread(samples: Samples) -> F64 {
   (xs, ys) = (samples.map(s => s.point.x).sorted(), samples.map(s => s.point.y).sorted())
   middle = vec2(xs[0] + xs[xs.size - 1], ys[0] + ys[ys.size - 1]) / 2.0
   samples.map(sample => (sample.point - middle).length()).max() else panic("there's a sample")
+}
+
+// Finds a point on a curve by de Casteljau's construction.
+pub fn de_casteljau(controls: [Point], t: F64) -> Point {
+  var points = copy controls
+  while points.size > 1 {
+    points = List.filled_by(points.size - 1, i => points[i].mix(points[i + 1], t))
+  }
+
+  points[0]
+}
+
+// Returns the largest error and the mean, given each piece's four points. The samples have to be
+// distinct, since a piece's end is all that says which samples it stands for.
+pub fn walked_errors(samples: Samples, pieces: [List<Point>]) -> (F64, F64) {
+  var distances: List<F64> = [0.0]
+  for controls in pieces {
+    line = List.filled_by(1001, step => de_casteljau(controls, F64(step) / 1000.0))
+    for sample in samples[distances.size..] {
+      distances.push(distance_to_polyline(sample.point, line))
+      if sample.point == controls[3] { break }
+    }
+  }
+
+  (distances.max() else panic("there's a sample"), distances.sum() / F64(samples.size))
+}
+
+fn distance_to_polyline(point: Point, line: [Point]) -> F64 {
+  var nearest = F64.infinity()
+  for k in 1..line.size {
+    way = line[k] - line[k - 1]
+    share = ((point - line[k - 1]).dot(way) / way.length_squared()).clamp(0.0, 1.0)
+    nearest = min(nearest, (line[k - 1] + way * share - point).length())
+  }
+
+  nearest
 }
