@@ -1,19 +1,72 @@
 // These tests run the real main on a simulated machine.
 import vectors { vec2 }
 import server/scenarios { CommandResult, run_command, start_command }
-import ./testing/pen_strokes { Scribble, loops, traced }
-import ./testing/reports { number_after }
+import ./stroke { Samples }
+import ./testing/pen_strokes {
+  Scribble, arc_that_jogs, loops, moved, pinned, staple, staple_with_rests, traced,
+}
+import ./testing/reports { attribute_in, number_after, step_warning }
 
 fn with_tool(scene: fn()) {
   scenarios.run(main, autostart: false, files: [("line.csv", "x,y\n0,0\n3,0\n6,0\n")], scene)
+}
+
+// Each row ends with `more`. Pins are left out.
+fn rows_of(samples: Samples, more: Str = "") -> Text {
+  samples.map(sample => "{sample.point.x},{sample.point.y}{more}\n").join("")
+}
+
+fn csv_of(samples: Samples) -> Text { "x,y\n" + rows_of(samples) }
+
+fn csv_with_pins(samples: Samples) -> Text {
+  "x,y,pin\n"
+    + samples.map(sample => rows_of([sample], if sample.is_pinned { ",1" } else { "," })).join("")
 }
 
 fn refusal(message: Str) -> CommandResult {
   CommandResult { exit_code: 2, stderr: "fewer-curves: {message}\n" }
 }
 
-const line_curves = `{"pieces":[{"points":[[0,0],[2,0],[4,0],[6,0]],"ends_in_corner":false}],`
-  + `"pressure":[{"at":0,"pressure":1},{"at":1,"pressure":1}]}`
+// Returns a stroke's JSON, given each piece's points. Join 1 ends the first piece. Unless there are
+// `stops`, the stroke is at full pressure.
+fn stroke_json(
+  pieces: [Text],
+  corners: [Int] = [],
+  stops: [(F64, F64)] = [],
+  name: Str? = none,
+) -> Text {
+  curves = List.filled_by(pieces.size, k => {
+    "\{\"points\":{pieces[k]},\"ends_in_corner\":{corners.has(k + 1)}}"
+  })
+
+  track = if stops.is_empty() { [(0.0, 1.0), (F64(pieces.size), 1.0)] } else { copy stops }
+  pressure = track.map(((at, amount)) => "\{\"at\":{at},\"pressure\":{amount}}")
+  label = if name is some(text) { "\"name\":\"{text}\"," } else { "" }
+  "\{{label}\"pieces\":[{curves.join(",")}],\"pressure\":[{pressure.join(",")}]}"
+}
+
+fn drawing_json(strokes: [Text]) -> Text { "\{\"strokes\":[{strokes.join(",")}]}" }
+
+fn svg_of(view_box: Str, width: Str, paths: [Text]) -> Text {
+  `<svg xmlns="http://www.w3.org/2000/svg" `
+    + "viewBox=\"{view_box}\" fill=\"none\" stroke=\"black\" stroke-width=\"{width}\" "
+    + `stroke-linecap="round" stroke-linejoin="round">`
+    + "\n{paths.join("\n")}\n</svg>\n"
+}
+
+fn page_of(across: Str, down: Str, width: Str, paths: [Text], corner: Str = "0 0") -> Text {
+  svg_of("{corner} {across} {down}", width, paths)
+    .replace(" viewBox=", " width=\"{across}\" height=\"{down}\" viewBox=")
+}
+
+fn growth_warning(view_box: Str) -> Text {
+  "warning: the SVG is larger than the page, so that nothing is cut off; "
+    + "its viewBox is \"{view_box}\"\n"
+}
+
+// What line.csv gives.
+const line_points = "[[0,0],[2,0],[4,0],[6,0]]"
+const line_path = `<path d="M0,0 C2,0 4,0 6,0" data-corners="" data-pressure="0,1 1,1"/>`
 
 const line_report = """
   samples: 3
@@ -24,13 +77,47 @@ const line_report = """
   handles saved: 0
   """
 
+const staple_points = "[[0,0],[0,109.0873786407767],[300,109.08737864077675],[300,0]]"
+
+// Input and output.
+
 test "a stroke is read from a file or from standard input" with scenarios {
   with_tool(() => {
-    expected = CommandResult { stdout: "{line_curves}\n", stderr: "{line_report}\n" }
+    expected = CommandResult {
+      stdout: stroke_json([line_points]) + "\n",
+      stderr: "{line_report}\n",
+    }
+
     expect run_command("line.csv") == expected
     expect run_command("", input: "x,y\n0,0\n3,0\n6,0\n") == expected
   })
 }
+
+test "input that can't be read is refused" with scenarios {
+  with_tool(() => {
+    expect run_command("gone.csv") == refusal(`"gone.csv": no such file or folder`)
+    expect run_command("", input: "x,y\n") == refusal("the stroke has no samples")
+  })
+}
+
+test "output that's lost isn't reported as a success" with scenarios {
+  with_tool(() => {
+    process = start_command("line.csv")
+    process.close_output()
+    expect process.wait_for_exit(1m) == 3
+  })
+}
+
+test "a thousand pieces are counted without a comma" with scenarios {
+  pins = "x,y,pin\n" + List.filled_by(1001, i => "{3 * i},0,1\n").join("")
+  with_tool(() => {
+    report = run_command("", input: pins).stderr
+    expect report.contains("old fit: 1000 pieces, 3001 handles")
+    expect report.contains("new fit: 1000 pieces, 3001 handles")
+  })
+}
+
+// Tolerances.
 
 test "a wider tolerance allows fewer pieces" with scenarios {
   with_tool(() => {
@@ -50,6 +137,56 @@ test "a tolerance is used as it's given, however tight or wide" with scenarios {
     expect tight.exit_code == 0 and not tight.stderr.contains("new fit: 1 piece,")
   })
 }
+
+test "a tolerance that isn't a positive number is refused" with scenarios {
+  tolerance = each("0", "-1", "nan", "inf", "wide")
+  with_tool(() => {
+    refused = run_command("line.csv --tolerance={tolerance}")
+    expect refused.exit_code == 2
+      and refused.stdout == ""
+      and refused.stderr.contains("--tolerance")
+  })
+}
+
+test "a tolerance that's too fine for the coordinates is refused" with scenarios {
+  (options, rows) =
+    each(("-t 1e-15", "100,100\n103,101\n106,100"), ("-t 2.9e-10", "0,0\n0,-300"), ("", "2e12,0"))
+
+  with_tool(() => {
+    refused = run_command(options, input: "x,y\n{rows}\n")
+    expect refused.exit_code == 2 and refused.stdout == "" and refused.stderr.contains("too fine")
+  })
+}
+
+test "a tolerance that's only just wide enough is accepted" with scenarios {
+  tolerance = each("3e-10", "3.1e-10")
+  with_tool(() => {
+    accepted = run_command("-t {tolerance}", input: "x,y\n0,0\n0,-300\n")
+    expect accepted.exit_code == 0
+    expect accepted.stdout == stroke_json(["[[0,0],[0,-100],[0,-200],[0,-300]]"]) + "\n"
+  })
+}
+
+test "a tolerance is either kept, or refused for the largest coordinate" with scenarios {
+  (size, share) = (each(1e-80, 1.0, 1e90), each(1e-17, 1e-14, 0.99e-12, 1.01e-12, 1e-9))
+  (x, y) = each((900.0, 800.0), (-900.0, 0.0), (0.0, 900.0), (800.0, -900.0))
+  var points = traced(20, 0.5, 1, loops).map(sample => sample.point)
+  points[each(0, 7, 19)] = vec2(x, y)
+
+  tolerance = share * 900.0 * size
+  rows = points.map(point => "{point.x * size},{point.y * size}\n").join("")
+  with_tool(() => {
+    run = run_command("-t {tolerance}", input: "x,y\n{rows}")
+    if share < 1e-12 {
+      expect run.exit_code == 2 and run.stdout == "" and run.stderr.contains("too fine")
+    } else {
+      expect run.exit_code == 0
+      expect number_after("largest error ", run.stderr.lines()[2]) <= tolerance
+    }
+  })
+}
+
+// Pressure.
 
 test "a pressure tolerance is used as it's given, and is otherwise 0.02" with scenarios {
   (option, peak, stops) = each(
@@ -77,122 +214,99 @@ test "a change of pressure adds a stop, and not a piece" with scenarios {
   })
 }
 
-test "a tolerance that isn't a positive number is refused" with scenarios {
-  tolerance = each("0", "-1", "nan", "inf", "wide")
+// Which curve is written.
+
+test "a quick stroke gets the old fit, which has no jog" with scenarios {
+  rows = csv_of(arc_that_jogs())
   with_tool(() => {
-    refused = run_command("line.csv --tolerance={tolerance}")
-    expect refused.exit_code == 2
-      and refused.stdout == ""
-      and refused.stderr.contains("--tolerance")
+    run = run_command("", input: rows)
+    expect run.exit_code == 0
+    expect run.stdout
+      == stroke_json([
+        "[[400,400],[342.22156721516296,357.20448379135536],"
+          + "[283.88417268050586,313.65963552295295],[227.97,268.89]]",
+        "[[227.97,268.89],[150.76510828394373,207.07320656433575],"
+          + "[74.81666666666666,143.70333333333332],[-1.76,81.11]]",
+      ]) + "\n"
+
+    expect run.stderr.contains("new fit: 2 pieces, 7 handles, largest error 0.1048")
   })
 }
 
-test "output that's lost isn't reported as a success" with scenarios {
+test "clicked lines in a row keep the search's curves" with scenarios {
   with_tool(() => {
-    process = start_command("line.csv")
-    process.close_output()
-    expect process.wait_for_exit(1m) == 3
+    letter_w = run_command("", input: "x,y\n100,300\n200,100\n300,300\n400,100\n500,300\n")
+    expect letter_w.exit_code == 0 and letter_w.stderr.contains("handles saved: 0")
+    expect letter_w.stdout
+      == stroke_json([
+        "[[100,300],[328.1506355898887,-249.3300142759349],"
+          + "[71.84936441011135,315.9966809426015],[300,300]]",
+        "[[300,300],[515.238975994644,284.9086143613129],"
+          + "[284.76102400535603,-218.24194769464634],[500,300]]",
+      ]) + "\n"
+
+    square = run_command("", input: "x,y\n100,100\n300,100\n300,300\n100,300\n100,100\n")
+    expect square.exit_code == 0 and square.stderr.contains("handles saved: 3")
+    expect square.stdout
+      == stroke_json([
+        "[[100,100],[366.6666666666667,100],[300,33.333333333333314],[300,300]]",
+        "[[300,300],[300,366.6666666666667],[147.14045207910317,347.14045207910317],[100,300]]",
+        "[[100,300],[52.85954792089683,252.85954792089683],[100,166.66666666666669],[100,100]]",
+      ]) + "\n"
   })
-}
-
-test "input that can't be read is refused" with scenarios {
-  with_tool(() => {
-    expect run_command("gone.csv") == refusal(`"gone.csv": no such file or folder`)
-    expect run_command("", input: "x,y\n") == refusal("the stroke has no samples")
-  })
-}
-
-test "a thousand pieces are counted without a comma" with scenarios {
-  pins = "x,y,pin\n" + List.filled_by(1001, i => "{3 * i},0,1\n").join("")
-  with_tool(() => {
-    report = run_command("", input: pins).stderr
-    expect report.contains("old fit: 1000 pieces, 3001 handles")
-    expect report.contains("new fit: 1000 pieces, 3001 handles")
-  })
-}
-
-test "a tolerance that's too fine for the coordinates is refused" with scenarios {
-  (options, rows) =
-    each(("-t 1e-15", "100,100\n103,101\n106,100"), ("-t 2.9e-10", "0,0\n0,-300"), ("", "2e12,0"))
-
-  with_tool(() => {
-    refused = run_command(options, input: "x,y\n{rows}\n")
-    expect refused.exit_code == 2 and refused.stdout == "" and refused.stderr.contains("too fine")
-  })
-}
-
-test "a tolerance that's only just wide enough is accepted" with scenarios {
-  tolerance = each("3e-10", "3.1e-10")
-  with_tool(() => {
-    accepted = run_command("-t {tolerance}", input: "x,y\n0,0\n0,-300\n")
-    expect accepted.exit_code == 0
-    expect accepted.stdout
-      == `{"pieces":[{"points":[[0,0],[0,-100],[0,-200],[0,-300]],`
-        + `"ends_in_corner":false}],"pressure":[{"at":0,"pressure":1},{"at":1,"pressure":1}]}`
-        + "\n"
-  })
-}
-
-test "a tolerance is either kept, or refused for the largest coordinate" with scenarios {
-  (size, share) = (each(1e-80, 1.0, 1e90), each(1e-17, 1e-14, 0.99e-12, 1.01e-12, 1e-9))
-  (x, y) = each((900.0, 800.0), (-900.0, 0.0), (0.0, 900.0), (800.0, -900.0))
-  var points = traced(20, 0.5, 1, loops).map(sample => sample.point)
-  points[each(0, 7, 19)] = vec2(x, y)
-
-  tolerance = share * 900.0 * size
-  rows = points.map(point => "{point.x * size},{point.y * size}\n").join("")
-  with_tool(() => {
-    run = run_command("-t {tolerance}", input: "x,y\n{rows}")
-    if share < 1e-12 {
-      expect run.exit_code == 2 and run.stdout == "" and run.stderr.contains("too fine")
-    } else {
-      expect run.exit_code == 0
-      expect number_after("largest error ", run.stderr.lines()[2]) <= tolerance
-    }
-  })
-}
-
-// Its old fit is one piece, which bows by 73 along the top.
-fn staple(pin: Str) -> Text {
-  "x,y,pin\n0,0,\n0,9,\n0,9,{pin}\n300,9,{pin}\n300,9,\n300,0,\n"
 }
 
 test "a warning names the step that strays, and pinning its samples straightens it" with scenarios {
   with_tool(() => {
-    bowed = run_command("", input: staple(""))
+    bowed = run_command("", input: csv_with_pins(staple_with_rests()))
     expect bowed.exit_code == 0
-    expect bowed.stdout
-      == `{"pieces":[{"points":[[0,0],[0,109.0873786407767],`
-        + `[300,109.08737864077675],[300,0]],"ends_in_corner":false}],`
-        + `"pressure":[{"at":0,"pressure":1},{"at":1,"pressure":1}]}`
-        + "\n"
-    expect bowed.stderr.lines()[6..].join("\n")
-      == "warning: the curve may stray between samples 3 and 4; pin both to keep it straight"
+    expect bowed.stdout == stroke_json([staple_points]) + "\n"
+    expect bowed.stderr.lines()[6..].join("\n") == step_warning(3)
 
-    straight = run_command("", input: staple("1"))
+    straight = run_command("", input: csv_with_pins(pinned(staple_with_rests(), [2, 3])))
     expect straight.exit_code == 0 and not straight.stderr.contains("warning")
-    expect straight.stdout
-      == `{"pieces":[{"points":[[0,0],[0,3],[0,6],[0,9]],"ends_in_corner":true},`
-        + `{"points":[[0,9],[100,9],[200,9],[300,9]],"ends_in_corner":true},`
-        + `{"points":[[300,9],[300,6],[300,3],[300,0]],"ends_in_corner":false}],`
-        + `"pressure":[{"at":0,"pressure":1},{"at":3,"pressure":1}]}`
-        + "\n"
+    sides: List<Text> = [
+      "[[0,0],[0,3],[0,6],[0,9]]",
+      "[[0,9],[100,9],[200,9],[300,9]]",
+      "[[300,9],[300,6],[300,3],[300,0]]",
+    ]
+
+    expect straight.stdout == stroke_json(sides, corners: [1, 2]) + "\n"
   })
 }
 
-const full_pressure = `"pressure":[{"at":0,"pressure":1},{"at":1,"pressure":1}]`
+test "a pen that trembles on four pixels gets one piece" with scenarios {
+  var rows = "x,y\n", seed = 1
+  for _ in 0..200 {
+    seed = seed * 75 % 65537
+    rows.add("{100 + seed % 2},{100 + seed / 2 % 2}\n")
+  }
 
-// The JSON of a stroke that's one piece, at full pressure.
-fn entry(name: Str, points: Str) -> Text {
-  "\{\"name\":\"{name}\",\"pieces\":[\{\"points\":{points},\"ends_in_corner\":false}],{full_pressure}}"
+  with_tool(() => {
+    run = run_command("", input: rows)
+    expect run.exit_code == 0 and run.stderr.contains("new fit: 1 piece,")
+    expect run.stdout.starts_with(`{"pieces":[{"points":[[101,101],`)
+    expect run.stdout.contains(`,[100,100]],"ends_in_corner":false}],`)
+    expect not run.stderr.contains("warning")
+  })
 }
+
+test "a tap that one piece already fits keeps that piece" with scenarios {
+  with_tool(() => {
+    run = run_command("", input: "x,y\n100,100\n100.75,100\n")
+    expect run.exit_code == 0 and run.stderr.contains("new fit: 1 piece")
+    expect run.stdout == stroke_json(["[[100,100],[100.25,100],[100.5,100],[100.75,100]]"]) + "\n"
+  })
+}
+
+// Drawings.
 
 test "strokes that touch stay separate, and keep their order" with scenarios {
   with_tool(() => {
     run = run_command("", input: "stroke,x,y\n2,0,0\n2,3,0.5\n 2 ,6,0\n1,6,0\n1,12,0\n")
-    first = entry("2", "[[0,0],[2.0275875100994063,0],[3.9724124899005937,0],[6,0]]")
-    second = entry("1", "[[6,0],[8,0],[10,0],[12,0]]")
-    expect run.exit_code == 0 and run.stdout == "\{\"strokes\":[{first},{second}]}\n"
+    first = stroke_json(["[[0,0],[2.0275875100994063,0],[3.9724124899005937,0],[6,0]]"], name: "2")
+    second = stroke_json(["[[6,0],[8,0],[10,0],[12,0]]"], name: "1")
+    expect run.exit_code == 0 and run.stdout == drawing_json([first, second]) + "\n"
     expect run.stderr == """
       strokes: 2
       samples: 5
@@ -208,9 +322,9 @@ test "strokes that touch stay separate, and keep their order" with scenarios {
 
 test "a drawing of one stroke is still a drawing" with scenarios {
   with_tool(() => {
-    only = entry("a", "[[0,0],[2,0],[4,0],[6,0]]")
+    only = stroke_json([line_points], name: "a")
     expect run_command("", input: "stroke,x,y\na,0,0\na,3,0\na,6,0\n") == CommandResult {
-      stdout: "\{\"strokes\":[{only}]}\n",
+      stdout: drawing_json([only]) + "\n",
       stderr: "strokes: 1\n{line_report}\n",
     }
   })
@@ -218,14 +332,12 @@ test "a drawing of one stroke is still a drawing" with scenarios {
 
 test "a drawing's warning names its stroke" with scenarios {
   with_tool(() => {
-    rows = "x,y,stroke\n0,0,a\n3,0,a\n0,0,b\n0,9,b\n0,9,b\n300,9,b\n300,9,b\n300,0,b\n"
+    rows = "x,y,stroke\n0,0,a\n3,0,a\n" + rows_of(staple_with_rests(), ",b")
     run = run_command("", input: rows)
-    first = entry("a", "[[0,0],[1,0],[2,0],[3,0]]")
-    second = entry("b", "[[0,0],[0,109.0873786407767],[300,109.08737864077675],[300,0]]")
-    expect run.exit_code == 0 and run.stdout == "\{\"strokes\":[{first},{second}]}\n"
-    expect run.stderr.lines()[7..].join("\n")
-      == `warning: in stroke "b", the curve may stray between samples 3 and 4; `
-        + "pin both to keep it straight"
+    first = stroke_json(["[[0,0],[1,0],[2,0],[3,0]]"], name: "a")
+    second = stroke_json([staple_points], name: "b")
+    expect run.exit_code == 0 and run.stdout == drawing_json([first, second]) + "\n"
+    expect run.stderr.lines()[7..].join("\n") == step_warning(3, stroke: "b")
 
     renamed = run_command("", input: rows.replace(",b", ",b\\\u{200f}"))
     expect renamed.stderr.contains("warning: in stroke \"b\\\\\\u200f\", the curve")
@@ -249,12 +361,7 @@ test "one stroke that's refused stops the whole drawing" with scenarios {
   })
 }
 
-fn svg_of(view_box: Str, width: Str, paths: [Text]) -> Text {
-  `<svg xmlns="http://www.w3.org/2000/svg" `
-    + "viewBox=\"{view_box}\" fill=\"none\" stroke=\"black\" stroke-width=\"{width}\" "
-    + `stroke-linecap="round" stroke-linejoin="round">`
-    + "\n{paths.join("\n")}\n</svg>\n"
-}
+// SVG.
 
 test "a drawing's SVG has a path for each stroke, and the same report" with scenarios {
   rows = """
@@ -280,6 +387,13 @@ test "a drawing's SVG has a path for each stroke, and the same report" with scen
   })
 }
 
+test "a lone stroke's path has no name" with scenarios {
+  with_tool(() => {
+    expect run_command("--svg line.csv")
+      == CommandResult { stdout: svg_of("-2 -2 10 4", "2", [line_path]), stderr: "{line_report}\n" }
+  })
+}
+
 test "the line is twice as wide as the tolerance" with scenarios {
   only = `<path data-name="only" d="M9,0 C9,-2 9,-4 9,-6" data-corners="" data-pressure="0,1 1,1"/>`
   with_tool(() => {
@@ -290,23 +404,15 @@ test "the line is twice as wide as the tolerance" with scenarios {
   })
 }
 
-test "a lone stroke's path has no name" with scenarios {
-  line = `<path d="M0,0 C2,0 4,0 6,0" data-corners="" data-pressure="0,1 1,1"/>`
-  with_tool(() => {
-    expect run_command("--svg line.csv")
-      == CommandResult { stdout: svg_of("-2 -2 10 4", "2", [line]), stderr: "{line_report}\n" }
-  })
-}
-
 test "a width is used as it's given, and the box holds the control points" with scenarios {
   bow = `<path d="M0,0 C0,109.0873786407767 300,109.08737864077675 300,0" `
     + `data-corners="" data-pressure="0,1 1,1"/>`
 
   with_tool(() => {
-    run = run_command("--svg --width 0.5", input: "x,y\n0,0\n0,9\n0,9\n300,9\n300,9\n300,0\n")
+    run = run_command("--svg --width 0.5", input: csv_of(staple_with_rests()))
     expect run.exit_code == 0
     expect run.stdout == svg_of("-0.5 -0.5 301 110.08737864077675", "0.5", [bow])
-    expect run.stderr.contains("warning: the curve may stray between samples 3 and 4")
+    expect run.stderr.contains(step_warning(3))
   })
 }
 
@@ -340,10 +446,7 @@ test "a width that's too fine for any stroke is refused" with scenarios {
   })
 }
 
-fn page_of(across: Str, down: Str, width: Str, paths: [Text], corner: Str = "0 0") -> Text {
-  svg_of("{corner} {across} {down}", width, paths)
-    .replace(" viewBox=", " width=\"{across}\" height=\"{down}\" viewBox=")
-}
+// Pages.
 
 test "a lone stroke's SVG shows the page, and has the same report" with scenarios {
   rows = "x,y\n100,200\n130,200\n"
@@ -387,30 +490,6 @@ test "a page's numbers are written as the SVG's others are" with scenarios {
     run = run_command("--page {page} --svg -t 0.25", input: "stroke,x,y\nink,700,90\nink,700,60\n")
     expect run.exit_code == 0 and run.stdout == page_of(across, down, "0.5", [ink])
     expect run.stderr.starts_with("strokes: 1\n")
-  })
-}
-
-test "the SVG grows to keep ink that's on the page's edge, at a pixel to a unit" with scenarios {
-  line = `<path d="M0,0 C2,0 4,0 6,0" data-corners="" data-pressure="0,1 1,1"/>`
-  with_tool(() => {
-    expect run_command("line.csv --svg --page 6x50") == CommandResult {
-      stdout: page_of("10", "52", "2", [line], corner: "-2 -2"),
-      stderr: "{line_report}\n" + growth_warning("-2 -2 10 52"),
-    }
-  })
-}
-
-// Every sample is at least 10 from an edge, and the curve's own ink reaches only to 93.
-test "the SVG grows to keep a handle that's past the page" with scenarios {
-  rows = "x,y\n10,10\n10,19\n310,19\n310,10\n"
-  with_tool(() => {
-    cropped = run_command("--svg", input: rows)
-    path = copy cropped.stdout.lines()[1]
-    for (page, down) in [("320x100", "121.08737864077675"), ("320x120", "120")] {
-      stderr = cropped.stderr + if down == "120" { "" } else { growth_warning("0 0 320 {down}") }
-      expect run_command("--svg --page {page}", input: rows)
-        == CommandResult { stdout: page_of("320", down, "2", [path]), stderr }
-    }
   })
 }
 
@@ -491,54 +570,29 @@ test "a distance that's too fine is reported in place of a sample off the page" 
   })
 }
 
-test "a quick stroke gets the old fit, which has no jog" with scenarios {
-  rows = "x,y\n400,400\n393.56,395.23\n348.64,361.67\n227.97,268.89\n-1.76,81.11\n"
-  with_tool(() => {
-    run = run_command("", input: rows)
-    expect run.exit_code == 0
-    expect run.stdout == smooth_json([
-      "[[400,400],[342.22156721516296,357.20448379135536],"
-        + "[283.88417268050586,313.65963552295295],[227.97,268.89]]",
-      "[[227.97,268.89],[150.76510828394373,207.07320656433575],"
-        + "[74.81666666666666,143.70333333333332],[-1.76,81.11]]",
-    ])
+// An SVG that outgrows its page.
 
-    expect run.stderr.contains("new fit: 2 pieces, 7 handles, largest error 0.1048")
+test "the SVG grows to keep ink that's on the page's edge, at a pixel to a unit" with scenarios {
+  with_tool(() => {
+    expect run_command("line.csv --svg --page 6x50") == CommandResult {
+      stdout: page_of("10", "52", "2", [line_path], corner: "-2 -2"),
+      stderr: "{line_report}\n" + growth_warning("-2 -2 10 52"),
+    }
   })
 }
 
-test "clicked lines in a row keep the search's curves" with scenarios {
+// Every sample is at least 10 from an edge, and the curve's own ink reaches only to 93.
+test "the SVG grows to keep a handle that's past the page" with scenarios {
+  rows = csv_of(moved(staple(), vec2(10.0, 10.0)))
   with_tool(() => {
-    letter_w = run_command("", input: "x,y\n100,300\n200,100\n300,300\n400,100\n500,300\n")
-    expect letter_w.exit_code == 0 and letter_w.stderr.contains("handles saved: 0")
-    expect letter_w.stdout == smooth_json([
-      "[[100,300],[328.1506355898887,-249.3300142759349],"
-        + "[71.84936441011135,315.9966809426015],[300,300]]",
-      "[[300,300],[515.238975994644,284.9086143613129],"
-        + "[284.76102400535603,-218.24194769464634],[500,300]]",
-    ])
-
-    square = run_command("", input: "x,y\n100,100\n300,100\n300,300\n100,300\n100,100\n")
-    expect square.exit_code == 0 and square.stderr.contains("handles saved: 3")
-    expect square.stdout == smooth_json([
-      "[[100,100],[366.6666666666667,100],[300,33.333333333333314],[300,300]]",
-      "[[300,300],[300,366.6666666666667],[147.14045207910317,347.14045207910317],[100,300]]",
-      "[[100,300],[52.85954792089683,252.85954792089683],[100,166.66666666666669],[100,100]]",
-    ])
+    cropped = run_command("--svg", input: rows)
+    path = copy cropped.stdout.lines()[1]
+    for (page, down) in [("320x100", "121.08737864077675"), ("320x120", "120")] {
+      stderr = cropped.stderr + if down == "120" { "" } else { growth_warning("0 0 320 {down}") }
+      expect run_command("--svg --page {page}", input: rows)
+        == CommandResult { stdout: page_of("320", down, "2", [path]), stderr }
+    }
   })
-}
-
-// The JSON of a lone stroke with no corner, at full pressure.
-fn smooth_json(pieces: [Text]) -> Text {
-  `{"pieces":[`
-    + pieces.map(points => `{"points":` + points + `,"ends_in_corner":false}`).join(",")
-    + `],"pressure":[{"at":0,"pressure":1},`
-    + "\{\"at\":{pieces.size},\"pressure\":1}]}\n"
-}
-
-fn growth_warning(view_box: Str) -> Text {
-  "warning: the SVG is larger than the page, so that nothing is cut off; "
-    + "its viewBox is \"{view_box}\"\n"
 }
 
 test "the report says that a dot on the edge has grown the SVG" with scenarios {
@@ -570,10 +624,10 @@ test "the warning that the SVG grew comes after the others" with scenarios {
     + `data-corners="" data-pressure="0,1 1,1"/>`
 
   with_tool(() => {
-    run = run_command("--svg --page 400x100", input: "x,y\n10,10\n10,19\n310,19\n310,10\n")
+    run = run_command("--svg --page 400x100", input: csv_of(moved(staple(), vec2(10.0, 10.0))))
     expect run.exit_code == 0 and run.stdout == page_of("400", "121.08737864077675", "2", [arch])
     expect run.stderr.ends_with(
-      "pin both to keep it straight\n" + growth_warning("0 0 400 121.08737864077675")
+      step_warning(2) + "\n" + growth_warning("0 0 400 121.08737864077675")
     )
   })
 }
@@ -595,32 +649,8 @@ test "the SVG shows exactly the page, or the report's last line says what it sho
   rows = "x,y\n" + jots.map(jot => "{left + jot.x},{top + jot.y}\n").join("")
   with_tool(() => {
     run = run_command("--svg --page {across}x{down}", input: rows)
-    shown = (run.stdout.cut_text(`viewBox="`).1 else panic("it has a box")).cut('"').0
+    shown = attribute_in(run.stdout, "viewBox") else panic("it has a box")
     warning = if shown == "0 0 {across} {down}" { "" } else { growth_warning(shown) }
     expect run.exit_code == 0 and run.stderr == run_command("", input: rows).stderr + warning
-  })
-}
-
-test "a pen that trembles on four pixels gets one piece" with scenarios {
-  var rows = "x,y\n", seed = 1
-  for _ in 0..200 {
-    seed = seed * 75 % 65537
-    rows.add("{100 + seed % 2},{100 + seed / 2 % 2}\n")
-  }
-
-  with_tool(() => {
-    run = run_command("", input: rows)
-    expect run.exit_code == 0 and run.stderr.contains("new fit: 1 piece,")
-    expect run.stdout.starts_with(`{"pieces":[{"points":[[101,101],`)
-    expect run.stdout.contains(`,[100,100]],"ends_in_corner":false}],`)
-    expect not run.stderr.contains("warning")
-  })
-}
-
-test "a tap that one piece already fits keeps that piece" with scenarios {
-  with_tool(() => {
-    run = run_command("", input: "x,y\n100,100\n100.75,100\n")
-    expect run.exit_code == 0 and run.stderr.contains("new fit: 1 piece")
-    expect run.stdout == smooth_json(["[[100,100],[100.25,100],[100.5,100],[100.75,100]]"])
   })
 }

@@ -2,8 +2,7 @@ import ./drawn { DrawnPiece }
 import ./name { Name }
 import ./pressure { Reading }
 import ./stroke { Coordinate, Pressure }
-
-fn attribute_in(line: Str, name: Str) -> Str? { (try line.cut_text(" {name}=\"").1).cut('"').0 }
+import ./testing/reports { attribute_in }
 
 fn numbers_in(text: Str) -> List<F64> {
   text.replace(",", " ").words().map(word => word.to_float() else panic("it's a number"))

@@ -1,4 +1,4 @@
-// Reads the report, for the tests.
+// Reads what the command writes, for the tests.
 import ../drawing { Drawing, FittedStroke }
 import ../output
 import ../pressure { Reading }
@@ -37,3 +37,5 @@ pub fn named_steps(refit: Refit) -> List<Int> {
 
   steps
 }
+
+pub fn attribute_in(line: Str, name: Str) -> Str? { (try line.cut_text(" {name}=\"").1).cut('"').0 }
