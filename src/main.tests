@@ -1,9 +1,10 @@
 // These tests run the real main on a simulated machine.
 import vectors { vec2 }
-import server/scenarios { CommandResult, run_command, start_command }
+import server/scenarios { CommandResult, run_command, start_command, write_file }
 import ./stroke { Samples }
 import ./testing/pen_strokes {
-  Scribble, arc_that_jogs, loops, moved, pinned, staple, staple_with_rests, traced,
+  Scribble, arc_that_jogs, line_then_staple, loops, moved, pinned, staple, staple_with_rests,
+  traced,
 }
 import ./testing/reports { attribute_in, number_after, step_warning }
 
@@ -97,6 +98,13 @@ test "input that can't be read is refused" with scenarios {
   with_tool(() => {
     expect run_command("gone.csv") == refusal(`"gone.csv": no such file or folder`)
     expect run_command("", input: "x,y\n") == refusal("the stroke has no samples")
+  })
+}
+
+test "a misspelled column is refused" with scenarios {
+  with_tool(() => {
+    expect run_command("", input: "x,y,pinn\n0,0,\n3,0,1\n6,0,\n")
+      == refusal(`the column "pinn" isn't stroke, x, y, pressure or pin`)
   })
 }
 
@@ -214,6 +222,16 @@ test "a change of pressure adds a stop, and not a piece" with scenarios {
   })
 }
 
+test "pressing without moving is a jump, at two stops in one place" with scenarios {
+  stops = [(0.0, 0.25), (0.5, 0.25), (0.5, 0.75), (1.0, 0.75)]
+  with_tool(() => {
+    write_file("press.csv", "Pressure, Y ,X\r\n0.25,0,0\r\n0.25,0,3\r\n0.75,0,3\r\n0.75,0,6\r\n")
+    run = run_command("-p 0 press.csv")
+    expect run.exit_code == 0 and run.stdout == stroke_json([line_points], stops: stops) + "\n"
+    expect run.stderr.contains("pressure: 4 stops")
+  })
+}
+
 // Which curve is written.
 
 test "a quick stroke gets the old fit, which has no jog" with scenarios {
@@ -230,6 +248,36 @@ test "a quick stroke gets the old fit, which has no jog" with scenarios {
       ]) + "\n"
 
     expect run.stderr.contains("new fit: 2 pieces, 7 handles, largest error 0.1048")
+  })
+}
+
+// It saves no piece, and strays farther than the old fit.
+test "a curve that keeps a detected corner isn't replaced by the old fit" with scenarios {
+  curves = stroke_json(
+    [
+      "[[0,0],[5.333333333333335,-0.3333333333333334],"
+        + "[10.666666666666664,-0.6666666666666665],[16,-1]]",
+      "[[16,-1],[-17.442400298580743,99.32720089574224],"
+        + "[-20.52814989027333,206.96169959244378],[-48,309]]",
+    ],
+    corners: [1],
+  )
+
+  with_tool(() => {
+    run = run_command("", input: "x,y\n0,0\n16,-1\n9,20\n-41,283\n-48,309\n")
+    expect run.exit_code == 0 and run.stdout == curves + "\n"
+    expect run.stderr.contains("corners: 1 detected, 1 kept")
+  })
+}
+
+test "an old fit that swings wide doesn't replace a curve that strays farther" with scenarios {
+  points = "[[0,0],[69.60794223086017,-34.829445470917435],"
+    + "[29.654693029581054,4.405780912547175],[63,1]]"
+
+  with_tool(() => {
+    run = run_command("", input: "x,y\n0,0\n48,-4\n56,1\n63,1\n")
+    expect run.exit_code == 0 and run.stdout == stroke_json([points]) + "\n"
+    expect run.stderr.ends_with("handles saved: 0\n")
   })
 }
 
@@ -275,6 +323,26 @@ test "a warning names the step that strays, and pinning its samples straightens 
   })
 }
 
+test "one stretch is straightened, and the line that stays bent in another is named"
+    with scenarios {
+  curves = stroke_json(
+    [
+      "[[0,0],[3.739746804960356,2.059887473422508],[6.67804944097946,2.7608612591179806],[11,2]]",
+      "[[11,2],[111,2],[211,2],[311,2]]",
+      "[[311,2],[313.73998705606385,-3.4045641698981477],"
+        + "[310.6246865436901,-7.557608307948205],[308,-12]]",
+      "[[308,-12],[308,-121.0873786407767],[608,-121.08737864077675],[608,-12]]",
+    ],
+    corners: [1, 2, 3],
+  )
+
+  with_tool(() => {
+    run = run_command("", input: csv_with_pins(line_then_staple()))
+    expect run.exit_code == 0 and run.stdout == curves + "\n"
+    expect run.stderr.ends_with("handles saved: 0\n{step_warning(9)}\n")
+  })
+}
+
 test "a pen that trembles on four pixels gets one piece" with scenarios {
   var rows = "x,y\n", seed = 1
   for _ in 0..200 {
@@ -288,6 +356,15 @@ test "a pen that trembles on four pixels gets one piece" with scenarios {
     expect run.stdout.starts_with(`{"pieces":[{"points":[[101,101],`)
     expect run.stdout.contains(`,[100,100]],"ends_in_corner":false}],`)
     expect not run.stderr.contains("warning")
+  })
+}
+
+test "a tap's piece goes through its middle" with scenarios {
+  rows = "x,y\n0,0\n" + "6,6\n6,0\n0,6\n0,0\n".repeat(6)
+  with_tool(() => {
+    run = run_command("-t 4.5", input: rows)
+    expect run.exit_code == 0 and run.stdout == stroke_json(["[[0,0],[4,4],[4,4],[0,0]]"]) + "\n"
+    expect run.stderr.contains("new fit: 1 piece, 4 handles, largest error 4.2426")
   })
 }
 
@@ -327,6 +404,17 @@ test "a drawing of one stroke is still a drawing" with scenarios {
       stdout: drawing_json([only]) + "\n",
       stderr: "strokes: 1\n{line_report}\n",
     }
+  })
+}
+
+test "names that differ only in the spaces around them are one stroke" with scenarios {
+  only = stroke_json(["[[0,0],[1,0],[2,0],[3,0]]"], name: "a")
+  with_tool(() => {
+    run = run_command("-t 0.01", input: "stroke,x,y\n\u{a0}a,0,0\na\u{3000},3,0\n")
+    expect run.exit_code == 0 and run.stdout == drawing_json([only]) + "\n"
+    expect run.stderr.contains(
+      "new fit: 1 piece, 4 handles, largest error 0.000000, mean error 0.000000"
+    )
   })
 }
 
@@ -523,6 +611,8 @@ test "a page is refused without --svg" with scenarios {
   with_tool(() => {
     expect run_command("--page 800x600", input: "x,y\n100,200\n130,200\n")
       == refusal("--page needs --svg (see --help)")
+    expect run_command("--width 2 --page 800x600", input: "x,y\n100,200\n130,200\n")
+      == refusal("--width and --page need --svg (see --help)")
     expect run_command("line.csv --page 800x600 --width 2")
       == refusal("--width and --page need --svg (see --help)")
   })
