@@ -208,7 +208,7 @@ These are proved outright, for any run that finishes:
 - That a tolerance or a width is refused just if it's too fine.
 - That a stroke in a drawing gets the very same curves and pressure as it does alone.
 - That the SVG is well formed and has just what the JSON has, and that its box is no larger than it
-  should be. test/whole_page.py reads 2,000 strokes' SVG with an XML parser, and compares each stroke
+  should be. test/whole_drawing.py reads 2,000 strokes' SVG with an XML parser, and compares each stroke
   with the JSON, and with a run of its own.
 - That a page changes no path, and adds only its one warning to the report. That `width` and `height`
   are the box's size, and that where one edge has to move, the others stay.

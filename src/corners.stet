@@ -14,7 +14,7 @@ data Turn { span: Span, before: Int, at: Int, after: Int, angle: F64 }
 pub fn detect(trail: Trail, tolerance: Tolerance) -> List<Int> {
   arm = arm_length * tolerance
   var turns = List<Turn>()
-  for span in trail.spans(Set()) {
+  for span in trail.stretches() {
     for at in span.first..span.last {
       turn = turn_at(trail, span, at, arm) else continue
       if is_deliberate(trail, turn, arm) { turns.push(turn) }

@@ -25,7 +25,7 @@ pub fn Cubic.reversed(self) -> Cubic {
   Cubic { start: @end, start_handle: @end_handle, end_handle: @start_handle, end: @start }
 }
 
-// Returns the stretch between two parameters, as a curve of its own.
+// Returns the part between two parameters, as a curve of its own.
 pub fn Cubic.part(self, from: F64, to: F64) -> Cubic {
   (start, end, third) = (@at(from), @at(to), (to - from) / 3.0)
   Cubic {
@@ -60,8 +60,8 @@ fn zeros(first: F64, middle: F64, last: F64) -> List<F64> {
   [q / a, first / q].filter(t => 0.0 < t < 1.0)
 }
 
-// Returns the stretch from where a piece passes the sample `at` to where it passes the next.
-pub fn Piece.stretch(self, at: Int) -> Cubic {
+// Returns the part of a piece from where it passes the sample `at` to where it passes the next.
+pub fn Piece.over_step(self, at: Int) -> Cubic {
   @curve.part(@places[at - @first], @places[at + 1 - @first])
 }
 

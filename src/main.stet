@@ -9,7 +9,7 @@ import ./drawing { fit_each, is_fit_of }
 import ./name { quoted }
 import ./output
 import ./page { Page }
-import ./stroke { Pressure, Strokes, Tolerance, Unreadable, is_too_fine }
+import ./stroke { Distance, Pressure, Strokes, Tolerance, Unreadable, is_too_fine }
 
 // Fits each pen stroke with few smooth curve pieces.
 data Options {
@@ -17,7 +17,7 @@ data Options {
   tolerance: Tolerance = 1.0,  // how far the curve may be from a sample
   pressure_tolerance: Pressure = 0.02,  // how far the pressure may be from a sample's
   svg: Bool,  // write SVG in place of JSON
-  width: Tolerance?,  // how wide the SVG's line is (twice the tolerance by default)
+  width: Distance?,  // how wide the SVG's line is (twice the tolerance by default)
   page: Page?,  // the page that the SVG shows, as in 800x600 (just the strokes by default)
 }
   where svg or width is none or page is none, "--width and --page need --svg",
@@ -77,7 +77,7 @@ fn read_strokes(file: cli.File?) -> Strokes {
 }
 
 // Says which stroke is the first that a distance is too fine for, if there is one.
-fn too_fine(strokes: Strokes, distance: Tolerance) -> Text? {
+fn too_fine(strokes: Strokes, distance: Distance) -> Text? {
   first = try strokes.first_where(stroke => is_too_fine(stroke.samples, distance))
   subject = if first.name is some(name) { "stroke {quoted(name)}" } else { "these coordinates" }
   "{distance} is too fine for {subject}"
@@ -98,7 +98,7 @@ fn main() -> u8 {
     return report_error(2, "the width {problem}")
   }
 
-  if options.page?.find_stray(strokes) is some((k, i)) {
+  if options.page?.find_off_page(strokes) is some((k, i)) {
     place = if strokes[k].name is some(name) { " of stroke {quoted(name)}" } else { "" }
     return report_error(2, "sample {i + 1}{place} is off the page")
   }

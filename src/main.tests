@@ -304,7 +304,7 @@ test "clicked lines in a row keep the search's curves" with scenarios {
   })
 }
 
-test "a warning names the step that strays, and pinning its samples straightens it" with scenarios {
+test "a warning names the step that bows, and pinning its samples straightens it" with scenarios {
   with_tool(() => {
     bowed = run_command("", input: csv_with_pins(staple_with_rests()))
     expect bowed.exit_code == 0
@@ -526,10 +526,10 @@ test "a width that's too fine for any stroke is refused" with scenarios {
       == refusal("the width 2.9e-10 is too fine for these coordinates")
     expect run_command("--svg --width 3e-10", input: rows).exit_code == 0
 
-    page = "stroke,x,y\nnear,0,0\nfar,0,-300\nfarther,400,0\n"
-    expect run_command("--svg --width 2.9e-10", input: page)
+    drawing = "stroke,x,y\nnear,0,0\nfar,0,-300\nfarther,400,0\n"
+    expect run_command("--svg --width 2.9e-10", input: drawing)
       == refusal(`the width 2.9e-10 is too fine for stroke "far"`)
-    expect run_command("--svg --width 2.9e-10 -t 3.5e-10", input: page)
+    expect run_command("--svg --width 2.9e-10 -t 3.5e-10", input: drawing)
       == refusal(`the tolerance 3.5e-10 is too fine for stroke "farther"`)
   })
 }

@@ -2,7 +2,6 @@
 import json { Json }
 import ./curve { Piece }
 import ./drawing { Drawing, FittedStroke, is_lone_stroke }
-import ./drawn { DrawnStroke }
 import ./measure
 import ./name { quoted }
 import ./page { Page }
@@ -11,18 +10,19 @@ import ./stroke { Samples, Tolerance }
 import ./svg
 import ./swing
 import ./view_box
+import ./written { WrittenStroke }
 
 pub type Format = json | svg(width: svg.Width, page: Page?)
 
-data JsonDrawing is Json { strokes: List<DrawnStroke> }
+data JsonDrawing is Json { strokes: List<WrittenStroke> }
 
 pub fn curves(drawing: Drawing, format: Format = :json) -> Text {
   // Both formats are written from the same strokes, and neither leaves one out.
-  claim before svg.document(written, _, _) { is_all_of(written, drawing) }
-  claim before json.encode<JsonDrawing>(written) { is_all_of(written.strokes, drawing) }
-  claim before json.encode<DrawnStroke>(written) { is_all_of([written], drawing) }
+  claim before svg.document(given, _, _) { is_all_of(given, drawing) }
+  claim before json.encode<JsonDrawing>(given) { is_all_of(given.strokes, drawing) }
+  claim before json.encode<WrittenStroke>(given) { is_all_of([given], drawing) }
 
-  strokes = drawing.map(drawn.stroke_of)
+  strokes = drawing.map(written.stroke_of)
   match format {
     :json if is_lone_stroke(drawing) => json.encode(strokes[0]) + "\n"
     :json => json.encode(JsonDrawing { strokes }) + "\n"
@@ -30,9 +30,9 @@ pub fn curves(drawing: Drawing, format: Format = :json) -> Text {
   }
 }
 
-spec fn is_all_of(written: [DrawnStroke], drawing: [FittedStroke]) -> Bool {
-  written.size == drawing.size
-    and every k, stroke in written { drawn.is_drawn_from(stroke, drawing[k]) }
+spec fn is_all_of(strokes: [WrittenStroke], drawing: [FittedStroke]) -> Bool {
+  strokes.size == drawing.size
+    and every k, stroke in strokes { written.is_written_from(stroke, drawing[k]) }
 }
 
 pub fn report(drawing: Drawing, format: Format = :json) -> Text {
@@ -66,7 +66,7 @@ fn warnings(fitted: FittedStroke) -> Text {
   var text = ""
   for piece in fit.pieces {
     for at in piece.first..piece.last {
-      if swing.is_wide(fit.samples, fit.tolerance, piece, at)
+      if swing.swings_wide_on_step(fit.samples, fit.tolerance, piece, at)
           or (lines.has(at) and ruled.is_bent(fit.samples, fit.tolerance, piece, at)) {
         text.add("\nwarning: {place}the curve may stray between samples {at + 1} and {at + 2}; ")
         text.add("pin both to keep it straight")
@@ -80,7 +80,7 @@ fn warnings(fitted: FittedStroke) -> Text {
 // An SVG that isn't just the page won't line up with the page's other drawings.
 fn page_warning(drawing: Drawing, format: Format) -> Text? {
   :svg(width, some(page)) = format else return none
-  box = try view_box.grown_from(page, drawing.map(drawn.stroke_of), width)
+  box = try view_box.grown_from(page, drawing.map(written.stroke_of), width)
   "\nwarning: the SVG is larger than the page, so that nothing is cut off; "
     + "its viewBox is \"{svg.bounds(box)}\""
 }

@@ -13,7 +13,7 @@ import ./testing/slow_models { walked_errors }
 
 test "the curves read back exactly" (jots: Scribble) {
   refit = Refit(scribbled(jots, 1.0 / 3.0), 0.1)
-  written = json.decode<DrawnStroke>(curves(lone_drawing(refit)))
+  written = json.decode<WrittenStroke>(curves(lone_drawing(refit)))
   expect written.pieces.size == refit.fit.pieces.size
   for k, piece in refit.fit.pieces {
     [start, start_handle, end_handle, end] = written.pieces[k].points
@@ -26,7 +26,7 @@ test "the curves read back exactly" (jots: Scribble) {
 
 test "the pressure reads back exactly" (stops: List<(u16, u8)>) {
   track = stops.map(((at, press)) => Reading { at: F64(at) / 7.0, pressure: F64(press) / 255.0 })
-  expect json.decode<DrawnStroke>(
+  expect json.decode<WrittenStroke>(
     curves(lone_drawing(Refit(through([(0.0, 0.0)]), 1.0), track))
   ).pressure == track
 }
@@ -35,7 +35,7 @@ test "a piece says whether it ends in a corner, pinned or detected" {
   var samples = traced_z()
   samples[25].is_pinned = true
   refit = Refit(samples, 1.0)
-  expect json.decode<DrawnStroke>(curves(lone_drawing(refit))).pieces
+  expect json.decode<WrittenStroke>(curves(lone_drawing(refit))).pieces
       .map(piece => piece.ends_in_corner)
     == [true, true, true, false]
   expect report(lone_drawing(refit)).lines().has("corners: 2 detected, 2 kept")
@@ -67,7 +67,7 @@ test "the report's errors are those of the curves that were written, and of the 
   (seed, tolerance) = each((1, 0.25), (2, 1.0), (3, 4.0))
   samples = traced(150, 0.5, seed, loops)
   refit = Refit(samples, tolerance)
-  written = json.decode<DrawnStroke>(curves(lone_drawing(refit))).pieces
+  written = json.decode<WrittenStroke>(curves(lone_drawing(refit))).pieces
     .map(piece => piece.points.map(xy => vec2(xy[0], xy[1])))
 
   replaced = fitter.old_pieces(samples, tolerance).map(piece => {
@@ -152,8 +152,8 @@ fn numbered(strokes: [Samples]) -> Drawing {
 type Scribbles = List<Scribble> where 1 <= it.size <= 4
 
 // On so small a grid, the strokes often touch.
-test "each stroke of a drawing is written as it would be alone" (page: Scribbles, zoom: Zoom) {
-  strokes = page.map(jots => scribbled(jots, zoom.cell_size))
+test "each stroke of a drawing is written as it would be alone" (scribbles: Scribbles, zoom: Zoom) {
+  strokes = scribbles.map(jots => scribbled(jots, zoom.cell_size))
   entries = List.filled_by(strokes.size, k => {
     refit = Refit(strokes[k], 1.0)
     text = curves(lone_drawing(refit, pressure.track(refit.fit, 0.02)))
@@ -180,9 +180,9 @@ test "a drawing's counts are the sums of its strokes'" {
 
 test "a drawing's errors are over all its samples, and one old fit that isn't valid marks it" {
   Fitter.fit_stroke.answer_next(missing_the_peak())
-  var strokes = numbered([peak(), through([(0.0, 0.0), (9.0, 0.0)]), through([(1.0, 1.0)])])
-  strokes.swap(0, each(0..3))
-  expect report(strokes).lines()[2]
+  var drawing = numbered([peak(), through([(0.0, 0.0), (9.0, 0.0)]), through([(1.0, 1.0)])])
+  drawing.swap(0, each(0..3))
+  expect report(drawing).lines()[2]
     == "old fit (not valid): 3 pieces, 12 handles, largest error 5.0000, mean error 0.8333"
 }
 

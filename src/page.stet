@@ -1,7 +1,7 @@
 // The artist's page, which runs from 0 to its width in x, and from 0 to its height in y.
-import ./stroke { Sample, Stroke, Tolerance }
+import ./stroke { Distance, Sample, Stroke }
 
-pub data Page { width: Tolerance, height: Tolerance }
+pub data Page { width: Distance, height: Distance }
 
 pub Page is Shown {
   fn text(self) -> Text { "{@width}x{@height}" }
@@ -16,7 +16,7 @@ pub Page is FromText {
   }
 }
 
-fn read_side(text: Str) -> Tolerance? { Tolerance.of(try text.to_float()) }
+fn read_side(text: Str) -> Distance? { Distance.of(try text.to_float()) }
 
 spec fn Page.has(self, sample: Sample) -> Bool {
   0.0 <= sample.point.x <= @width and 0.0 <= sample.point.y <= @height
@@ -29,7 +29,7 @@ pub spec fn Page.has_all(self, strokes: [Stroke]) -> Bool {
 }
 
 // Returns the index of the first stroke that leaves the page, and of its first sample that's off.
-pub fn Page.find_stray(self, strokes: [Stroke]) -> (Size, Size)? {
+pub fn Page.find_off_page(self, strokes: [Stroke]) -> (Size, Size)? {
   claim (result is none) == @has_all(strokes)
   claim if result is some((k, i)) {
     not @has(strokes[k].samples[i])

@@ -55,9 +55,9 @@ pub fn Refit.new(samples: Samples, tolerance: Tolerance) -> Refit {
 
   var proposal = propose(budget, samples, trail, tolerance, old_pieces, corner_spots, lines)
   proposal = straightened_between_pins(samples, trail, tolerance, old_pieces, lines, proposal)
-  if tap.middle(samples, tolerance) is some(center) {
+  if tap.find_middle(samples, tolerance) is some(middle) {
     // Rounding may take this piece too far from a sample that's only just close enough.
-    dot = tap.piece(trail, center)
+    dot = tap.piece(trail, middle)
     if proposal.pieces.size > 1 and is_valid(samples, tolerance, [dot]) {
       proposal = Proposal { pieces: [dot] }
     }
@@ -96,13 +96,13 @@ fn propose(
   // If that bends a ruled line, it's the result only if no straight one is found within the budget.
   if not bends_a_line(samples, tolerance, usual.pieces, lines) { return usual }
   straightened(budget, trail, tolerance, corner_spots, lines, usual.pieces)
-    else unless_stray(samples, tolerance, old_pieces, lines)
+    else old_fit_unless_warned(samples, tolerance, old_pieces, lines)
     else usual
 }
 
 // The old module knows nothing of pins, so it's given each stretch between them in turn.
 fn old_fit(samples: Samples, trail: Trail, tolerance: Tolerance) -> List<Piece> {
-  trail.spans(Set()).flat_map(span => {
+  trail.stretches().flat_map(span => {
     (first, last) = trail.sample_range(span)
     fitter.old_pieces(samples[first..last + 1], tolerance).map(piece => piece.shifted(first))
   })
@@ -189,7 +189,7 @@ fn last_resort(
 ) -> List<Piece> {
   claim result.size <= old_pieces.size
 
-  if old_pieces.any(piece => swing.strays(samples, tolerance, piece)) {
+  if old_pieces.any(piece => swing.swings_wide(samples, tolerance, piece)) {
     pieces = searched(trail, tolerance, [], :thorough, Set())
     if pieces.size <= old_pieces.size { return pieces }
   }
@@ -198,7 +198,7 @@ fn last_resort(
 }
 
 // Settles for a valid old fit, unless it bends a ruled line or swings wide.
-fn unless_stray(
+fn old_fit_unless_warned(
   samples: Samples,
   tolerance: Tolerance,
   old_pieces: [Piece],
@@ -233,7 +233,7 @@ fn gets_a_warning(
   lines: Set<Int>,
 ) -> Bool {
   bends_a_line(samples, tolerance, pieces, lines)
-    or pieces.any(piece => swing.strays(samples, tolerance, piece))
+    or pieces.any(piece => swing.swings_wide(samples, tolerance, piece))
 }
 
 fn bends_a_line(samples: Samples, tolerance: Tolerance, pieces: [Piece], lines: Set<Int>) -> Bool {

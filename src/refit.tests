@@ -3,7 +3,6 @@ import random
 import sim
 import tasks
 import vectors { vec2 }
-import ./drawn { DrawnStroke }
 import ./measure
 import ./output
 import ./stroke { Point, Sample }
@@ -18,6 +17,7 @@ import ./testing/slow_models {
   bows, is_ruled, is_smooth, keeps_lines, pinned_joins, ruled_steps, spread, stays_close,
   walked_straying,
 }
+import ./written { WrittenStroke }
 
 test "any scribble keeps the rules, by an independent measure" (
   jots: Scribble,
@@ -173,7 +173,7 @@ test "any valid old fit that's unmatched is written, with just its kinks marked"
     expect refit.fit.pieces == old_answer and refit.fit.corners.is_empty()
     expect refit.detected.size == corners.detect(trail, 1.0).size
 
-    written = json.decode<DrawnStroke>(output.curves(lone_drawing(refit))).pieces
+    written = json.decode<WrittenStroke>(output.curves(lone_drawing(refit))).pieces
     for k in 1..written.size {
       is_kink = not is_smooth(old_answer[k - 1].curve, old_answer[k].curve)
       expect written[k - 1].ends_in_corner == is_kink
@@ -305,7 +305,7 @@ fn unmatched(take samples: Samples) -> Refit {
   with Fitter = NeighborsOnly { old_answer } { return Refit(samples, 1.0) }
 }
 
-test "each step that strays is named once, in order, and pinning it makes it straight" {
+test "each step that bows too far is named once, in order, and pinning it makes it straight" {
   set_time_limit(120s)
   var warnings = 0
   is_flick = each(false, true)
@@ -330,7 +330,7 @@ test "a line that's ruled between two freehand runs stays straight" {
   expect refit.fit.pieces.size <= 3 and not has_warning(refit)
 }
 
-// Pins at the lines' ends show that there's room, and so does an old fit that doesn't stray.
+// Pins at the lines' ends show that there's room, and so does an old fit with no warning.
 test "every ruled line is straight wherever the limit on pieces is known to allow it" {
   set_time_limit(120s)
   var with_room = 0
@@ -340,7 +340,7 @@ test "every ruled line is straight wherever the limit on pieces is known to allo
     expect refit.is_old_valid() and refit.fit.pieces.size <= refit.old_pieces.size
 
     ends = ruled_steps(samples).flat_map(at => [u8(at), u8(at + 1)])
-    swings_wide = refit.old_pieces.any(piece => swing.strays(samples, 1.0, piece))
+    swings_wide = refit.old_pieces.any(piece => swing.swings_wide(samples, 1.0, piece))
     if Refit(pinned(samples, ends), 1.0).fit.pieces.size <= refit.old_pieces.size
         or (keeps_lines(samples, refit.old_pieces) and not swings_wide) {
       with_room += 1
@@ -395,7 +395,7 @@ test "where no bent stretch can be straightened, the curve is the one that ignor
       else last_resort(samples, trail, 1.0, refit.old_pieces)
 
     (before, after) = (bows(samples, usual), bows(samples, refit.fit.pieces))
-    is_mended = trail.spans(Set()).any(span => {
+    is_mended = trail.stretches().any(span => {
       (first, last) = trail.sample_range(span)
       lines = ruled_steps(samples).filter(at => first <= at < last)
       lines.any(at => before[at] > 1.0) and lines.all(at => after[at] <= 1.0)
@@ -435,7 +435,7 @@ test "the old fit replaces just a curve that gains nothing and strays farther by
 
     gains = found.pieces.size < old_pieces.size or not found.corners.is_empty()
     old_is_warned = not keeps_lines(samples, old_pieces)
-      or old_pieces.any(piece => swing.strays(samples, 1.0, piece))
+      or old_pieces.any(piece => swing.swings_wide(samples, 1.0, piece))
 
     farther = walked_straying(samples, found.pieces) - walked_straying(samples, old_pieces)
     if gains or old_is_warned or farther < 0.9 {

@@ -34,7 +34,7 @@ pub fn bends_any(samples: [Sample], tolerance: F64, piece: Piece, starts: Set<In
 
 // Whether a piece may get farther than the tolerance from the step that starts at sample `at`.
 pub fn is_bent(samples: [Sample], tolerance: F64, piece: Piece, at: Int) -> Bool {
-  not stays_within(piece.stretch(at), samples[at].point, samples[at + 1].point, tolerance)
+  not stays_within(piece.over_step(at), samples[at].point, samples[at + 1].point, tolerance)
 }
 
 // A curve lies within its handles' hull, but may be much straighter than that. So where the hull

@@ -210,7 +210,7 @@ fn Search.connect(self, from: Join, to: Join) -> Leg? {
   if not fit.is_faithful(@trail.spots, @tolerance, piece) { return none }
 
   // A search for few pieces would favor those that swing wide.
-  if swing.strays(@trail.spots, @tolerance, piece) { return none }
+  if swing.swings_wide(@trail.spots, @tolerance, piece) { return none }
   if ruled.bends_any(@trail.spots, @tolerance, piece, @lines) { return none }
 
   var misfit = 0.0

@@ -24,7 +24,7 @@ fn straightened_between_pins(
 ) -> Proposal {
   claim if whole.pieces.size <= old_pieces.size { result.pieces.size <= old_pieces.size }
 
-  spans = trail.spans(Set())
+  spans = trail.stretches()
   if spans.size == 1 or not bends_a_line(samples, tolerance, whole.pieces, lines) { return whole }
 
   var stretches = spans.map(span => {

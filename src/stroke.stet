@@ -8,7 +8,10 @@ pub type Point = Vec2<F64>
 
 // Distances are squared along the way, and these bounds keep the squares within a float's range.
 pub type Coordinate = F64 where -1e100 <= it <= 1e100
-pub type Tolerance = F64 where 1e-100 <= it <= 1e100, "must be from 1e-100 to 1e100"
+pub type Distance = F64 where 1e-100 <= it <= 1e100, "must be from 1e-100 to 1e100"
+
+// How far the curve may be from a sample.
+pub type Tolerance = Distance
 
 pub type Pressure = F64 where 0.0 <= it <= 1.0
 
@@ -21,9 +24,9 @@ pub type Strokes = List<Stroke> where it.size > 0
 
 pub data Unreadable { message: Text }
 
-// A float has about 16 digits, so with a finer tolerance, rounding could take a curve outside it.
-pub fn is_too_fine(samples: [Sample], tolerance: Tolerance) -> Bool {
-  samples.any(sample => tolerance < 1e-12 * sample.point.max_abs_component())
+// A float has about 16 digits, so rounding could swallow a distance that's finer than this.
+pub fn is_too_fine(samples: [Sample], distance: Distance) -> Bool {
+  samples.any(sample => distance < 1e-12 * sample.point.max_abs_component())
 }
 
 const columns: List<Text> = ["stroke", "x", "y", "pressure", "pin"]

@@ -1,15 +1,15 @@
 // Writes strokes as SVG, from the same values that the JSON is written from.
 import codec
 import json
-import ./drawn { DrawnStroke }
 import ./page { Page }
 import ./view_box { ViewBox }
+import ./written { WrittenStroke }
 
 pub type Width = F64 where it > 0.0
 
 const markup = ascii_set(`&<>"`)
 
-pub fn document(strokes: [DrawnStroke], width: Width, page: Page? = none) -> Text {
+pub fn document(strokes: [WrittenStroke], width: Width, page: Page? = none) -> Text {
   box = match page {
     some(given) => view_box.for_page(given, strokes, width)
     none => view_box.around(strokes, width)
@@ -35,7 +35,7 @@ pub fn bounds(box: ViewBox) -> Text {
   [box.x.start, box.y.start, box.x.size, box.y.size].map(number).join(" ")
 }
 
-fn path(stroke: DrawnStroke) -> Text {
+fn path(stroke: WrittenStroke) -> Text {
   var commands = "M{pair(stroke.pieces[0].points[0])}", corners = List<Text>()
   for index, piece in stroke.pieces {
     commands.add(" C{piece.points[1..].map(pair).join(" ")}")

@@ -1,8 +1,8 @@
-import ./drawn { DrawnPiece }
 import ./name { Name }
 import ./pressure { Reading }
 import ./stroke { Coordinate, Pressure }
 import ./testing/reports { attribute_in }
+import ./written { WrittenPiece }
 
 fn numbers_in(text: Str) -> List<F64> {
   text.replace(",", " ").words().map(word => word.to_float() else panic("it's a number"))
@@ -15,7 +15,7 @@ fn read_name(escaped: Str) -> Text {
   escaped.replace("&lt;", "<").replace("&gt;", ">").replace("&quot;", `"`).replace("&amp;", "&")
 }
 
-fn read_path(line: Str) -> DrawnStroke {
+fn read_path(line: Str) -> WrittenStroke {
   (some(d), some(corners), some(stops)) = (
     attribute_in(line, "d"),
     attribute_in(line, "data-corners"),
@@ -24,15 +24,15 @@ fn read_path(line: Str) -> DrawnStroke {
 
   commands = d.split('C').list()
   var pen = numbers_in(commands[0].strip_prefix("M") else panic("it starts with a move"))
-  var pieces = List<DrawnPiece>()
+  var pieces = List<WrittenPiece>()
   for command in commands[1..] {
     [x0, y0, x1, y1, x2, y2, x3, y3] = (pen + numbers_in(command)) else panic("it has four points")
     points = [[x0, y0], [x1, y1], [x2, y2], [x3, y3]]
-    pieces.push(DrawnPiece { points, ends_in_corner: corners.words().has("{pieces.size + 1}") })
+    pieces.push(WrittenPiece { points, ends_in_corner: corners.words().has("{pieces.size + 1}") })
     pen = [x3, y3]
   }
 
-  DrawnStroke {
+  WrittenStroke {
     name: if attribute_in(line, "data-name") is some(name) { read_name(name) } else { none },
     pieces,
     pressure: stops.words()
@@ -45,29 +45,29 @@ type Segments = List<Segment> where it.size > 0
 data Sketch { name: Name?, segments: Segments, stops: List<(u16, Pressure)> }
 type Sketches = List<Sketch> where it.size > 0
 
-fn Sketch.drawn(self) -> DrawnStroke {
-  var pen = [-0.0, 0.1], pieces = List<DrawnPiece>()
+fn Sketch.written(self) -> WrittenStroke {
+  var pen = [-0.0, 0.1], pieces = List<WrittenPiece>()
   for segment in @segments {
     [a, b, end] = segment.points.map(xy => [F64(xy[0]), F64(xy[1])]) else panic("there are three")
-    pieces.push(DrawnPiece { points: [pen, a, b, end], ends_in_corner: segment.is_corner })
+    pieces.push(WrittenPiece { points: [pen, a, b, end], ends_in_corner: segment.is_corner })
     pen = end
   }
 
   pressure = @stops.map(((at, pressure)) => Reading { at: F64(at) / 7.0, pressure })
-  DrawnStroke { name: @name, pieces, pressure }
+  WrittenStroke { name: @name, pieces, pressure }
 }
 
 test "the paths read back as just what the JSON has" (sketches: Sketches) {
-  strokes = sketches.map(sketch => sketch.drawn())
+  strokes = sketches.map(sketch => sketch.written())
   text = document(strokes, 2.0)
   lines = text.lines()
   expect json.encode(lines[1..lines.size - 1].map(read_path)) == json.encode(strokes)
 }
 
-fn dot(name: Name?, x: F64, y: F64) -> DrawnStroke {
-  DrawnStroke {
+fn dot(name: Name?, x: F64, y: F64) -> WrittenStroke {
+  WrittenStroke {
     name,
-    pieces: [DrawnPiece { points: [[x, y]; 4], ends_in_corner: false }],
+    pieces: [WrittenPiece { points: [[x, y]; 4], ends_in_corner: false }],
     pressure: [Reading { at: 1.0, pressure: -0.0 }],
   }
 }

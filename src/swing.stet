@@ -3,21 +3,21 @@ import ./curve { Cubic, Piece }
 import ./stroke { Point, Sample }
 
 // Whether a piece may swing wide anywhere. It has to have a place for each of its samples.
-pub fn strays(samples: [Sample], tolerance: F64, piece: Piece) -> Bool {
+pub fn swings_wide(samples: [Sample], tolerance: F64, piece: Piece) -> Bool {
   // With nothing between its ends to fit, a curve's handles are only a third of its length.
   if piece.places.size <= 2 { return false }
 
-  any at in piece.first..piece.last { is_wide(samples, tolerance, piece, at) }
+  any at in piece.first..piece.last { swings_wide_on_step(samples, tolerance, piece, at) }
 }
 
 // Whether a piece may get farther from the line between sample `at` and the next than half that
-// line's length plus the tolerance. A stretch lies within its handles' hull, so they're what's
+// line's length plus the tolerance. A curve lies within its handles' hull, so they're what's
 // tested.
-pub fn is_wide(samples: [Sample], tolerance: F64, piece: Piece, at: Int) -> Bool {
-  (from, to, stretch) = (samples[at].point, samples[at + 1].point, piece.stretch(at))
+pub fn swings_wide_on_step(samples: [Sample], tolerance: F64, piece: Piece, at: Int) -> Bool {
+  (from, to, part) = (samples[at].point, samples[at + 1].point, piece.over_step(at))
   leeway = tolerance + (to - from).length() / 2.0
-  distance_to_segment(stretch.start_handle, from, to) > leeway
-    or distance_to_segment(stretch.end_handle, from, to) > leeway
+  distance_to_segment(part.start_handle, from, to) > leeway
+    or distance_to_segment(part.end_handle, from, to) > leeway
 }
 
 // Returns the farthest that the pieces get from the step that they're passing, or at most a tenth
@@ -27,7 +27,7 @@ pub fn straying(samples: [Sample], tolerance: F64, pieces: [Piece]) -> F64 {
   for piece in pieces {
     for at in piece.first..piece.last {
       (from, to) = (samples[at].point, samples[at + 1].point)
-      found = farthest(piece.stretch(at), from, to, found, tolerance / 10.0)
+      found = farthest(piece.over_step(at), from, to, found, tolerance / 10.0)
     }
   }
 

@@ -38,6 +38,9 @@ pub fn Trail.spot_of(self, sample: Int) -> Int {
   @first_samples.partition_point(first => first <= sample) - 1
 }
 
+// A stretch runs from one pin, or end of the stroke, to the next.
+pub fn Trail.stretches(self) -> List<Span> { @spans(Set()) }
+
 // Cuts the trail at its pins, and at these other spots.
 pub fn Trail.spans(self, cuts: Set<Int>) -> List<Span> {
   var spans = List<Span>(), first = 0

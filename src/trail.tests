@@ -10,10 +10,10 @@ fn with_rests() -> Samples {
 test "a rest is one spot, which is pinned if any of its samples is" {
   var samples = with_rests()
   expect Trail(samples).xy == [0.0, 0.0, 1.0, 0.0, 2.0, 0.0, 3.0, 0.0]
-  expect Trail(samples).spans(Set()) == [Span { first: 0, last: 3 }]
+  expect Trail(samples).stretches() == [Span { first: 0, last: 3 }]
 
   for index in [1, 4, 6] { samples[index].is_pinned = true }
-  expect Trail(samples).spans(Set()).map(span => (span.first, span.last)) == [(0, 2), (2, 3)]
+  expect Trail(samples).stretches().map(span => (span.first, span.last)) == [(0, 2), (2, 3)]
   expect Trail(samples).spans(Set.of([1])).size == 3
 }
 

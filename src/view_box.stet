@@ -1,13 +1,13 @@
 // The part of the plane that an SVG shows.
 import ./curve { Cubic }
-import ./drawn { DrawnStroke, cubic_of }
 import ./page { Page }
+import ./written { WrittenStroke, cubic_of }
 
 pub data ViewBox { x: Extent, y: Extent }
 pub data Extent { start: F64, size: F64 }
 
 // Returns the smallest box around the pieces' points, grown by the line's width on each side.
-pub fn around(strokes: [DrawnStroke], width: F64) -> ViewBox {
+pub fn around(strokes: [WrittenStroke], width: F64) -> ViewBox {
   // A curve lies within its points' hull, so this leaves room for its ink too.
   claim every stroke in strokes {
     every piece in stroke.pieces {
@@ -26,7 +26,7 @@ pub fn around(strokes: [DrawnStroke], width: F64) -> ViewBox {
 
 // Returns the page. But any edge that would cut off ink or a handle is where it would be with no
 // page, since a sample may be right on the edge, and a handle may be past it.
-pub fn for_page(page: Page, strokes: [DrawnStroke], width: F64) -> ViewBox {
+pub fn for_page(page: Page, strokes: [WrittenStroke], width: F64) -> ViewBox {
   require width > 0.0
 
   // Nothing is cut off, whether it's the page, a handle or ink.
@@ -91,7 +91,7 @@ pub fn for_page(page: Page, strokes: [DrawnStroke], width: F64) -> ViewBox {
 }
 
 // Returns the box for a page, unless it's just the page.
-pub fn grown_from(page: Page, strokes: [DrawnStroke], width: F64) -> ViewBox? {
+pub fn grown_from(page: Page, strokes: [WrittenStroke], width: F64) -> ViewBox? {
   require width > 0.0
 
   claim (result is none) == box_of(page).shows_all(strokes, width)
@@ -103,7 +103,7 @@ pub fn grown_from(page: Page, strokes: [DrawnStroke], width: F64) -> ViewBox? {
   if is_page { none } else { box }
 }
 
-spec fn ViewBox.shows_all(self, strokes: [DrawnStroke], width: F64) -> Bool {
+spec fn ViewBox.shows_all(self, strokes: [WrittenStroke], width: F64) -> Bool {
   every stroke in strokes {
     every piece in stroke.pieces { @shows(cubic_of(piece), width) }
   }

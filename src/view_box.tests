@@ -1,8 +1,8 @@
-import ./drawn { DrawnPiece }
+import ./written { WrittenPiece }
 
-fn stroke_through(pieces: [[[F64; 2]; 4]]) -> DrawnStroke {
-  drawn_pieces = pieces.map(points => DrawnPiece { points, ends_in_corner: false })
-  DrawnStroke { name: none, pieces: drawn_pieces, pressure: [] }
+fn stroke_through(pieces: [[[F64; 2]; 4]]) -> WrittenStroke {
+  written_pieces = pieces.map(points => WrittenPiece { points, ends_in_corner: false })
+  WrittenStroke { name: none, pieces: written_pieces, pressure: [] }
 }
 
 test "any end, join or control point of any stroke can set an edge" {
@@ -38,11 +38,11 @@ test "a control point that's far out leaves room at both edges" {
   for room in [room_below, room_above] { expect width / 2.0 <= room <= 1e-15 * far.abs() }
 }
 
-const sheet = Page { width: 80.0, height: 60.0 }
+const small_page = Page { width: 80.0, height: 60.0 }
 
-fn bounds_on_sheet(points: [[F64; 2]; 4], width: F64) -> [F64; 4] {
+fn bounds_on_page(points: [[F64; 2]; 4], width: F64) -> [F64; 4] {
   strokes = [stroke_through([[[40.0, 30.0]; 4]]), stroke_through([[[9.0, 9.0]; 4], points])]
-  box = for_page(sheet, strokes, width)
+  box = for_page(small_page, strokes, width)
   [box.x.start, box.y.start, box.x.size, box.y.size]
 }
 
@@ -54,20 +54,20 @@ test "ink or a handle may touch the page's edge" {
     [[10.0, 4.0], [20.0, 0.0], [30.0, 0.0], [40.0, 4.0]],
   )
 
-  expect bounds_on_sheet(points, 2.0) == [0.0, 0.0, 80.0, 60.0]
+  expect bounds_on_page(points, 2.0) == [0.0, 0.0, 80.0, 60.0]
 }
 
 test "just the edge that ink would cross is moved" {
-  expect bounds_on_sheet([[0.0, 30.0]; 4], 2.0) == [-2.0, 0.0, 82.0, 60.0]
-  expect bounds_on_sheet([[40.0, 0.5]; 4], 2.0) == [0.0, -1.5, 80.0, 61.5]
-  expect bounds_on_sheet([[79.5, 30.0]; 4], 2.0) == [0.0, 0.0, 81.5, 60.0]
-  expect bounds_on_sheet([[40.0, 60.0]; 4], 2.0) == [0.0, 0.0, 80.0, 62.0]
+  expect bounds_on_page([[0.0, 30.0]; 4], 2.0) == [-2.0, 0.0, 82.0, 60.0]
+  expect bounds_on_page([[40.0, 0.5]; 4], 2.0) == [0.0, -1.5, 80.0, 61.5]
+  expect bounds_on_page([[79.5, 30.0]; 4], 2.0) == [0.0, 0.0, 81.5, 60.0]
+  expect bounds_on_page([[40.0, 60.0]; 4], 2.0) == [0.0, 0.0, 80.0, 62.0]
 }
 
 test "ink is kept in the middle of a piece, and so is a handle that's far from any ink" {
-  expect bounds_on_sheet([[10.0, 3.0], [20.0, 0.0], [30.0, 0.0], [40.0, 3.0]], 2.0)
+  expect bounds_on_page([[10.0, 3.0], [20.0, 0.0], [30.0, 0.0], [40.0, 3.0]], 2.0)
     == [0.0, -2.0, 80.0, 62.0]
-  expect bounds_on_sheet([[40.0, 30.0], [-5.0, 30.0], [40.0, 61.0], [40.0, 30.0]], 2.0)
+  expect bounds_on_page([[40.0, 30.0], [-5.0, 30.0], [40.0, 61.0], [40.0, 30.0]], 2.0)
     == [-7.0, 0.0, 87.0, 63.0]
 }
 
@@ -85,9 +85,9 @@ test "the box has all the ink and handles, and an edge moves only for them" (
   for k, (x, y) in controls { points[k] = [F64(x) / 3.0 - 2.0, F64(y) / 4.0 - 2.0] }
 
   width = (F64(quarters % 32) + 1.0) / 4.0
-  curve = cubic_of(DrawnPiece { points, ends_in_corner: false })
+  curve = cubic_of(WrittenPiece { points, ends_in_corner: false })
   walk = List.filled_by(501, step => curve.at(F64(step) / 500.0)).map(point => [point.x, point.y])
-  bounds = bounds_on_sheet(points, width)
+  bounds = bounds_on_page(points, width)
 
   axis = each(0, 1)
   needed = points.map(point => point[axis])

@@ -35,7 +35,7 @@ def step_count(points, step):
 
 
 def walk(pieces, step):
-    """Cuts the curve into stretches at most `step` long, and yields each one's ends and middle."""
+    """Cuts the curve into parts at most `step` long, and yields each one's ends and middle."""
     for index, points in enumerate(pieces):
         count = step_count(points, step)
         for i in range(count):
@@ -43,7 +43,7 @@ def walk(pieces, step):
 
 
 def pressure_range(stops, places, start, end):
-    """Returns the lowest and highest pressure on a stretch. Stops that share a place are a jump."""
+    """Returns the lowest and highest pressure on a part. Stops that share a place are a jump."""
     first, after = bisect.bisect_left(places, start), bisect.bisect_right(places, end)
     found = [stop["pressure"] for stop in stops[first:after]]
     for at, k in ((start, first), (end, after)):
@@ -103,7 +103,7 @@ stops = drawing["pressure"]
 places = [stop["at"] for stop in stops]
 assert places == sorted(places) and places[0] == 0 and places[-1] == len(pieces)
 
-STEP = 0.2  # A stretch's middle may be half of this from where it passes a sample.
+STEP = 0.2  # A part's middle may be half of this from where it passes a sample.
 cells = {}
 for start, end, (x, y) in walk(pieces, STEP):
     cells.setdefault((x // 2, y // 2), []).append((start, end, (x, y)))

@@ -9,15 +9,15 @@ import ./smooth { is_smooth_join }
 import ./stroke { Point }
 
 // Numbers are written in full, since rounding could move an end or take a sample out of tolerance.
-pub data DrawnStroke is Json { name: Name?, pieces: List<DrawnPiece>, pressure: List<Reading> }
+pub data WrittenStroke is Json { name: Name?, pieces: List<WrittenPiece>, pressure: List<Reading> }
 
 // `points` are the start, its handle, the end's handle and the end. Unless a piece ends in a
 // corner, the next one leaves in the direction that it arrived.
-pub data DrawnPiece { points: [[F64; 2]; 4], ends_in_corner: Bool }
+pub data WrittenPiece { points: [[F64; 2]; 4], ends_in_corner: Bool }
 
 // Whether a stroke has exactly its fit's name, curves and stops, and marks each join that isn't
 // smooth. A paint program may tie the two handles together at any that isn't marked.
-pub spec fn is_drawn_from(stroke: DrawnStroke, fitted: FittedStroke) -> Bool {
+pub spec fn is_written_from(stroke: WrittenStroke, fitted: FittedStroke) -> Bool {
   (pieces, fit) = (stroke.pieces, fitted.refit.fit)
   stroke.name == fitted.name
     and identical(stroke.pressure, fitted.track)
@@ -28,18 +28,18 @@ pub spec fn is_drawn_from(stroke: DrawnStroke, fitted: FittedStroke) -> Bool {
     }
 }
 
-pub fn stroke_of(fitted: FittedStroke) -> DrawnStroke {
-  claim is_drawn_from(result, fitted)
+pub fn stroke_of(fitted: FittedStroke) -> WrittenStroke {
+  claim is_written_from(result, fitted)
 
   fit = fitted.refit.fit
-  DrawnStroke {
+  WrittenStroke {
     name: fitted.name,
     pieces: List.filled_by(fit.pieces.size, index => piece_of(fit, index)),
     pressure: fitted.track,
   }
 }
 
-pub fn cubic_of(piece: DrawnPiece) -> Cubic {
+pub fn cubic_of(piece: WrittenPiece) -> Cubic {
   points = piece.points
   Cubic {
     start: Point { x: points[0][0], y: points[0][1] },
@@ -49,9 +49,9 @@ pub fn cubic_of(piece: DrawnPiece) -> Cubic {
   }
 }
 
-fn piece_of(fit: Fit, index: Size) -> DrawnPiece {
+fn piece_of(fit: Fit, index: Size) -> WrittenPiece {
   curve = fit.pieces[index].curve
-  DrawnPiece {
+  WrittenPiece {
     points: [pair(curve.start), pair(curve.start_handle), pair(curve.end_handle), pair(curve.end)],
     ends_in_corner: fit.ends_in_corner(index),
   }

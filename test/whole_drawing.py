@@ -16,7 +16,7 @@ OPTIONS = ["-t", "0.7", "-p", "0.05"]
 NAMES = ["{}", "<a href='{}'>", '&amp; "{}", ]]>', "{}  é\u2028\u200f\U0001f58a", "<!--\\{}"]
 
 
-def page():
+def drawing():
     """Returns each stroke's (x, y, pressure, pin) by its name. Half start where the last ended."""
     rng = random.Random(1)
     strokes, x, y = {}, 0.0, 0.0
@@ -58,7 +58,7 @@ def reach(path, axis):
             yield from (at - WIDTH / 2, at + WIDTH / 2)
 
 
-strokes = page()
+strokes = drawing()
 rows = [(name, *row) for name, samples in strokes.items() for row in samples]
 text, report = run("stroke,x,y,pressure,pin", rows, OPTIONS)
 entries = decode(text)["strokes"]
@@ -102,9 +102,9 @@ low, high = ([pick(row[axis] for row in rows) for axis in (1, 2)] for pick in (m
 for room in (0, 5000):
     moved = [(name, x - low[0] + room, y - low[1] + room, *rest) for name, x, y, *rest in rows]
     size = [high[axis] - low[axis] + 2 * room for axis in (0, 1)]
-    options, sheet = [*OPTIONS, "--svg", f"--width={WIDTH}"], f"--page={size[0]}x{size[1]}"
+    options, page = [*OPTIONS, "--svg", f"--width={WIDTH}"], f"--page={size[0]}x{size[1]}"
     cropped, report = run("stroke,x,y,pressure,pin", moved, options)
-    text, page_report = run("stroke,x,y,pressure,pin", moved, [*options, sheet])
+    text, page_report = run("stroke,x,y,pressure,pin", moved, [*options, page])
     assert text.split("\n")[1:] == cropped.split("\n")[1:], "a path moved"
 
     svg = ElementTree.fromstring(text)
