@@ -8,8 +8,8 @@ import ./page { Page }
 import ./ruled
 import ./stroke { Samples, Tolerance }
 import ./svg
-import ./swing
 import ./view_box
+import ./warning
 import ./written { WrittenStroke }
 
 pub type Format = json | svg(width: svg.Width, page: Page?)
@@ -58,20 +58,15 @@ pub fn report(drawing: Drawing, format: Format = :json) -> Text {
     """
 }
 
-// The errors are measured at the samples, so they don't show what the curve does between them.
+// This judges the finished curve afresh, and takes nothing from the search that found it.
 fn warnings(fitted: FittedStroke) -> Text {
   fit = fitted.refit.fit
   place = if fitted.name is some(name) { "in stroke {quoted(name)}, " } else { "" }
   lines = ruled.lines(fit.samples, fit.tolerance)
   var text = ""
-  for piece in fit.pieces {
-    for at in piece.first..piece.last {
-      if swing.swings_wide_on_step(fit.samples, fit.tolerance, piece, at)
-          or (lines.has(at) and ruled.is_bent(fit.samples, fit.tolerance, piece, at)) {
-        text.add("\nwarning: {place}the curve may stray between samples {at + 1} and {at + 2}; ")
-        text.add("pin both to keep it straight")
-      }
-    }
+  for at in warning.steps(fit.samples, fit.tolerance, fit.pieces, lines) {
+    text.add("\nwarning: {place}the curve may stray between samples {at + 1} and {at + 2}; ")
+    text.add("pin both to keep it straight")
   }
 
   text

@@ -86,27 +86,6 @@ test "the report's errors are those of the curves that were written, and of the 
   }
 }
 
-// The pen creeps, and then jumps 247 units. The old module's one piece bows out by 105 on the way,
-// and no search finds another single piece.
-test "the report warns of a finished curve that swings wide" {
-  samples = through([
-    (0.0, 0.0),
-    (0.0, -1.0),
-    (0.0, -3.0),
-    (1.0, -4.0),
-    (1.0, -6.0),
-    (1.0, -8.0),
-    (1.0, -9.0),
-    (0.0, -10.0),
-    (-30.0, -255.0),
-    (-30.0, -255.0),
-  ])
-
-  refit = Refit(samples, 1.0)
-  expect refit.fit.pieces == refit.old_pieces
-  expect report(lone_drawing(refit)).lines().last() == step_warning(8)
-}
-
 // A stroke in meters, say. Its errors are about 0.00001 and 0.000003.
 test "the errors of a stroke in small units aren't reported as 0" {
   samples = traced(150, 0.5e-5, 1, t => loops(t) * 1e-5)

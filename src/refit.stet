@@ -12,6 +12,7 @@ import ./stroke { Samples, Tolerance }
 import ./swing
 import ./tap
 import ./trail { Trail }
+import ./warning
 
 const many_lines = 16  // With more ruled lines than this sharing pieces, the usual search is slow.
 const few_spots = 250  // But on a trail this short, it still takes only a second or so.
@@ -232,8 +233,7 @@ fn gets_a_warning(
   pieces: [Piece],
   lines: Set<Int>,
 ) -> Bool {
-  bends_a_line(samples, tolerance, pieces, lines)
-    or pieces.any(piece => swing.swings_wide(samples, tolerance, piece))
+  not warning.steps(samples, tolerance, pieces, lines).is_empty()
 }
 
 fn bends_a_line(samples: Samples, tolerance: Tolerance, pieces: [Piece], lines: Set<Int>) -> Bool {

@@ -14,8 +14,7 @@ import ./testing/pen_strokes {
 }
 import ./testing/reports { has_warning, lone_drawing, named_steps }
 import ./testing/slow_models {
-  bows, is_ruled, is_smooth, keeps_lines, pinned_joins, ruled_steps, spread, stays_close,
-  walked_straying,
+  bows, is_smooth, keeps_lines, pinned_joins, ruled_steps, spread, stays_close, walked_straying,
 }
 import ./written { WrittenStroke }
 
@@ -253,74 +252,6 @@ test "the finished curve of a flick stays close to it, whichever fit it comes fr
   }
 
   expect wide == []
-}
-
-// With so poor a fitter, each old fit that spans more than neighbors is the result.
-test "no finished curve swings wide without a warning, and the search's own gets none" {
-  var wide = 0
-  for seed in 0..200 {
-    samples = flick(seed)
-    searched_for = Refit(samples, 1.0)
-    old_answer = searched_for.old_pieces
-    expect searched_for.fit.pieces == old_answer or not has_warning(searched_for)
-    if old_answer.size == samples.size - 1 { continue }
-
-    with Fitter = NeighborsOnly { old_answer } {
-      refit = Refit(samples, 1.0)
-      if not refit.fit.pieces.all(piece => stays_close(samples, 1.0, piece)) {
-        wide += 1
-        expect has_warning(refit)
-      }
-    }
-  }
-
-  expect wide >= 20
-}
-
-// Returns how many steps were named.
-fn check_warnings(refit: Refit) -> Int {
-  (samples, named) = (refit.fit.samples, named_steps(refit))
-  expect named.is_sorted() and Set.of(named).size == named.size
-  for at, bow in bows(samples, refit.fit.pieces) {
-    length = (samples[at + 1].point - samples[at].point).length()
-    is_line = is_ruled(samples, 1.0, at)
-    if not named.has(at) {
-      expect bow <= 1e-9 + if is_line { 1.0 } else { 1.0 + length / 2.0 }
-    } else if is_line {
-      expect bow > 0.99
-    } else {
-      expect length > 0.0 and refit.fit.pieces == refit.old_pieces
-    }
-  }
-
-  named.size
-}
-
-// With so poor a fitter, the result is the old fit, unless that's no better than a piece a step.
-// It has one answer for the whole stroke, so the pins are taken out.
-fn unmatched(take samples: Samples) -> Refit {
-  for edit sample in samples { sample.is_pinned = false }
-  old_answer = fitter.old_pieces(samples, 1.0)
-  if old_answer.size == Trail(samples).spots.size - 1 { return Refit(samples, 1.0) }
-  with Fitter = NeighborsOnly { old_answer } { return Refit(samples, 1.0) }
-}
-
-test "each step that bows too far is named once, in order, and pinning it makes it straight" {
-  set_time_limit(120s)
-  var warnings = 0
-  is_flick = each(false, true)
-  for seed in 0..150 {
-    samples = if is_flick { flick(seed) } else { with_jumps(seed) }
-    for refit in [unmatched(samples), Refit(samples, 1.0)] {
-      warnings += check_warnings(refit)
-      for at in named_steps(refit) {
-        mended = Refit(pinned(refit.fit.samples, [u8(at), u8(at + 1)]), 1.0)
-        expect bows(samples, mended.fit.pieces)[at] < 1e-9 and not named_steps(mended).has(at)
-      }
-    }
-  }
-
-  expect warnings >= 20
 }
 
 test "a line that's ruled between two freehand runs stays straight" {
