@@ -3,19 +3,17 @@ part stretches
 
 import ./corners
 import ./curve { Piece }
+import ./effort { Effort, for_straightening }
 import ./fit { Fit, has_kink, is_valid }
 import ./fitter { Fitter }
 import ./ruled
-import ./search { Effort }
+import ./search
 import ./smooth { is_smooth_join }
 import ./stroke { Samples, Tolerance }
 import ./swing
 import ./tap
 import ./trail { Trail }
 import ./warning
-
-const many_lines = 16  // With more ruled lines than this sharing pieces, the usual search is slow.
-const few_spots = 250  // But on a trail this short, it still takes only a second or so.
 
 pub type Refit {
   pub readonly fit: Fit,
@@ -121,24 +119,12 @@ fn straightened(
   claim if result is some(proposal) and budget is some(most) { proposal.pieces.size <= most }
 
   line_spots = Set.of(lines.map(at => trail.spot_of(at)))
-  if crowding(bent, lines) > many_lines {
-    found = search_within(budget, trail, tolerance, detected, line_spots, :light)
-    if found is not none or trail.spots.size > few_spots { return found }
+  for effort in for_straightening(bent, lines, trail.spots.size) {
+    found = search_within(budget, trail, tolerance, detected, line_spots, effort)
+    if found is not none { return found }
   }
 
-  search_within(budget, trail, tolerance, detected, line_spots)
-}
-
-// Counts the ruled lines that share a piece with an earlier one.
-fn crowding(pieces: [Piece], starts: Set<Int>) -> Int {
-  pieces.sum(piece => {
-    var count = 0
-    for at in piece.first..piece.last {
-      if starts.has(at) { count += 1 }
-    }
-
-    max(count - 1, 0)
-  })
+  none
 }
 
 // Searches with every corner. If that takes more pieces than the budget, it gives up the bluntest
@@ -158,7 +144,8 @@ fn search_within(
   var best: Proposal? = none, kept = detected.size, best_kept = 0, too_many = detected.size + 1
   loop {
     pieces = searched(trail, tolerance, detected[..kept], effort, lines)
-    if budget is some(most) and pieces.size > most {
+    extra = if budget is some(most) { pieces.size - most } else { 0 }
+    if extra > 0 {
       too_many = kept
     } else {
       turns = Set.of(detected[..kept].map(spot => trail.first_sample(spot)))
@@ -172,10 +159,11 @@ fn search_within(
     } else {
       if kept == 0 { return none }
       given_up = detected.size - kept
+      least = match effort.giving_up {
+        :one_at_first => 1
+        :one_for_each_extra_piece => extra
+      }
 
-      // A corner seldom costs more than a piece. By starting with one for each piece too many, a
-      // light search takes no more tries on a long stroke than on a short one.
-      least = if effort is :light and budget is some(most) { pieces.size - most } else { 1 }
       kept = max(kept - max(given_up, least), 0)
     }
   }

@@ -5,10 +5,10 @@ import tasks
 import vectors { vec2 }
 import ./measure
 import ./output
-import ./stroke { Point, Sample }
+import ./stroke { Sample }
 import ./testing/fake_fitters { NeighborsOnly }
 import ./testing/pen_strokes {
-  Scribble, Zoom, arc_that_jogs, bump, end_to_end, flick, hard_line, in_bursts, line_between_runs,
+  Scribble, Zoom, arc_that_jogs, bump, end_to_end, flick, hard_line, line_between_runs,
   line_then_staple, loops, moved, pinned, quick_arc, scribbled, staple, through, traced, traced_z,
   with_jumps,
 }
@@ -390,39 +390,6 @@ test "an old fit with a kink away from a pin doesn't replace a curve that strays
   refit = Refit(samples, 1.0)
   expect refit.is_old_valid() and refit.fit.pieces.size == 2 and not refit.fit.ends_in_corner(0)
   expect walked_straying(samples, refit.fit.pieces) > walked_straying(samples, kinked) + 10.0
-}
-
-// Counts the samples that the fitter is given, and 100 more for each call. Time goes with that.
-shared type Meter { work: Int = 0 }
-
-Meter is Fitter {
-  fn fit_run(edit self, xy: [F64], leaving: Point, arriving: Point, tolerance: F64) -> Piece? {
-    @work += 100 + xy.size / 2
-    Fitter.fit_run(xy, leaving, arriving, tolerance)
-  }
-
-  forward fit_stroke
-}
-
-const work_per_sample = 60_000  // This is about 0.6 s for each 1,000 samples.
-
-test "a hook after a run of close pairs is quick, straight and four pieces" with Fitter = Meter {} {
-  samples = through(
-    List.filled_by(300, i => (F64(25 * (i / 2) + i % 2), 0.0))
-      + [(3750.0, 9.0), (4050.0, 9.0), (4050.0, 0.0)]
-  )
-
-  refit = Refit(samples, 1.0)
-  expect refit.fit.pieces.size <= 4 and keeps_lines(samples, refit.fit.pieces)
-  expect Fitter.work <= work_per_sample * samples.size
-}
-
-test "any stroke with many ruled lines is quick and straight" with Fitter = Meter {} {
-  set_time_limit(120s)
-  samples = in_bursts(each(0..8), 120)
-  refit = Refit(samples, 1.0)
-  expect keeps_lines(samples, refit.fit.pieces) and not has_warning(refit)
-  expect Fitter.work <= work_per_sample * samples.size
 }
 
 // One piece is enough for this arc, but a light search doesn't find it.

@@ -7,6 +7,7 @@
 import math { tau }
 import vectors { vec2 }
 import ./curve { Piece }
+import ./effort { Effort }
 import ./fit
 import ./fitter { Fitter }
 import ./route { Join, Leg, Offer }
@@ -19,16 +20,6 @@ const offers_per_piece = 6
 const pieces_per_merge = 3  // In one round, a new piece overlaps at most this many of the old.
 const heading_reach = 4.0   // In tolerances. It's long enough to see past a shaking hand.
 const nudge = 0.07          // In radians.
-const light_line_ends = 2   // A light search offers this many ruled lines' ends inside a piece.
-
-// How many more headings each spot on offer gets, evenly spaced all the way around. Time goes with
-// the square of the offers, so a thorough search is a last resort. A light one is for a stroke with
-// too many ruled lines to offer all their ends.
-pub table Effort | fan: Size {
-  light          | 0
-  usual          | 0
-  thorough       | 32
-}
 
 data Search {
   trail: read Trail,
@@ -65,24 +56,30 @@ fn Search.best_fit(self) -> List<Leg> {
   legs
 }
 
-// Each ruled line starts as a piece of its own, and the runs between them are fitted separately.
-// But a light search only halves the span at the lines' ends until each part fits.
+// Returns a fit for the search to start from, which may have far too many pieces.
 fn Search.first_fit(self) -> List<Leg> {
-  cuts = @line_ends_between(@span.first, @span.last)
-  if cuts.is_empty() {
+  ends = @line_ends_between(@span.first, @span.last)
+  if ends.is_empty() {
     return @halves(@estimated_join(@span.first), @estimated_join(@span.last))
   }
 
-  if @effort is :light {
-    whole = @connect(@estimated_join(@span.first), @estimated_join(@span.last))
-    if whole is some(leg) { return [leg] }
-
-    middle = cuts[cuts.size / 2]
-    return @sides(middle).flat_map(span => Search { ..self, span }.first_fit())
+  match @effort.cutting {
+    :at_every_end => @cut_at_every_end(ends)
+    :by_halves => @cut_by_halves(ends)
   }
+}
 
+// Halves the span at the ruled lines' ends, until each part fits.
+fn Search.cut_by_halves(self, ends: [Size]) -> List<Leg> {
+  whole = @connect(@estimated_join(@span.first), @estimated_join(@span.last))
+  if whole is some(leg) { return [leg] }
+  @sides(ends[ends.size / 2]).flat_map(span => Search { ..self, span }.first_fit())
+}
+
+// Makes each ruled line a piece of its own, and fits the runs between them separately.
+fn Search.cut_at_every_end(self, ends: [Size]) -> List<Leg> {
   var legs = List<Leg>(), first = @span.first
-  for last in cuts + [@span.last] {
+  for last in ends + [@span.last] {
     run = Search { ..self, span: Span { first, last } }
     legs += run.best_fit()
     first = last
@@ -139,17 +136,17 @@ fn Search.offers(self, legs: [Leg]) -> List<Offer> {
   offers
 }
 
-// A light search takes only those where the trail turns most.
+// If the effort allows only a few, they're those where the trail turns most.
 fn Search.line_ends_to_offer(self, piece: Piece) -> List<Size> {
   ends = @line_ends_between(piece.first, piece.last)
-  if @effort is not :light { return ends }
+  most = @effort.line_ends else return ends
 
   ends
     .sorted_by(at => {
       joins = @corner_joins(at)
       joins[0].heading.dot(joins[1].heading)
     })
-    .first_items(light_line_ends)
+    .first_items(most)
 }
 
 fn distinct(joins: [Join]) -> List<Join> {
