@@ -69,3 +69,11 @@ pub fn Piece.over_step(self, at: Int) -> Cubic {
 pub fn Piece.shifted(self, offset: Int) -> Piece {
   Piece { ..self, first: @first + offset, last: @last + offset }
 }
+
+// Returns the pieces from the sample `first` to the sample `last`, which both have to be at joins
+// or ends.
+pub fn pieces_between(pieces: [Piece], first: Size, last: Size) -> [Piece] {
+  from = pieces.partition_point(piece => piece.first < first)
+  to = pieces.partition_point(piece => piece.last <= last)
+  pieces[from..to]
+}

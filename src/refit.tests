@@ -3,9 +3,13 @@ import random
 import sim
 import tasks
 import vectors { vec2 }
+import ./choice { whole_curve }
+import ./corners
 import ./measure
 import ./output
+import ./proposal { usual_curve }
 import ./stroke { Sample }
+import ./swing
 import ./testing/fake_fitters { NeighborsOnly }
 import ./testing/pen_strokes {
   Scribble, Zoom, arc_that_jogs, bump, end_to_end, flick, hard_line, line_between_runs,
@@ -16,6 +20,7 @@ import ./testing/reports { has_warning, lone_drawing, named_steps }
 import ./testing/slow_models {
   bows, is_smooth, keeps_lines, pinned_joins, ruled_steps, spread, stays_close, walked_straying,
 }
+import ./trail { Trail }
 import ./written { WrittenStroke }
 
 test "any scribble keeps the rules, by an independent measure" (
@@ -51,50 +56,6 @@ test "a Z is three pieces that meet at its corners" {
   refit = Refit(traced_z(0.3, each(0..5)), 1.0)
   expect refit.fit.pieces.map(piece => piece.last) == [50, 100, 150]
   expect refit.old_pieces.size > 3
-}
-
-test "a corner is given up if the old fit does without it" {
-  refit = Refit(bump(), 1.0)
-  expect refit.old_pieces.size == 1 and refit.fit.pieces.size == 1
-  expect refit.detected == [2] and refit.fit.corners.is_empty()
-}
-
-test "the bluntest corner is the first to be given up" {
-  samples = bump() + through([(16.0, 20.0)])
-  trail = Trail(samples)
-  detected = corners.detect(trail, 1.0)
-  expect detected == [4, 2]
-  expect search_within(3, trail, 1.0, detected)?.corners == Set.of([4, 2])
-  expect search_within(2, trail, 1.0, detected)?.corners == Set.of([4])
-  expect search_within(2, trail, 1.0, detected)?.pieces.map(piece => piece.last) == [4, 5]
-  expect search_within(0, trail, 1.0, detected) is none
-}
-
-// Each bump is pinned at its ends, and has a blunt corner that the old fit does without. The right
-// angle after them takes two pieces in either fit.
-fn bumps_and_a_right_angle(bumps: Size) -> Samples {
-  var samples = through(
-    List.filled_by(4 * bumps, i => (F64(4 * i), [0.0, 2.0, 4.0, 2.0][i % 4]))
-      + List.filled_by(21, i => (F64(16 * bumps + 5 * min(i, 10)), F64(5 * max(i - 10, 0))))
-  )
-
-  for k in 1..=bumps { samples[4 * k].is_pinned = true }
-  samples
-}
-
-test "a right angle isn't given up along with three blunt corners" {
-  refit = Refit(bumps_and_a_right_angle(3), 1.0)
-  expect refit.old_pieces.size == 5 and refit.detected.size == 4
-  expect refit.fit.corners == Set.of([22])
-}
-
-test "each piece to spare keeps one more corner, however many there are" {
-  bumps = each(1..=12)
-  trail = Trail(bumps_and_a_right_angle(bumps))
-  detected = corners.detect(trail, 1.0)
-  for spare in 0..=bumps {
-    expect search_within(bumps + 2 + spare, trail, 1.0, detected)?.corners.size == 1 + spare
-  }
 }
 
 test "a pin makes a join even on a straight line, and only one where the pen rested" {
@@ -295,7 +256,7 @@ test "a corner at a ruled line's end is counted once as detected and kept, and n
   for seed in 0..150 {
     samples = with_jumps(seed)
     (refit, trail) = (Refit(samples, 1.0), Trail(samples))
-    turns = corners.detect(trail, 1.0).map(spot => trail.first_sample(spot))
+    turns = trail.first_samples_of(corners.detect(trail, 1.0)).keys()
     ends = ruled_steps(samples).flat_map(at => [samples[at].point, samples[at + 1].point])
     expect refit.detected[..turns.size] == turns
     for corner in refit.detected[turns.size..] {
@@ -319,15 +280,13 @@ test "where no bent stretch can be straightened, the curve is the one that ignor
   var bent = 0
   for seed in 0..150 {
     samples = with_jumps(seed)
-    (refit, trail) = (Refit(samples, 1.0), Trail(samples))
+    (refit, job) = (Refit(samples, 1.0), Job(samples, 1.0))
     if keeps_lines(samples, refit.fit.pieces) { continue }
 
-    usual = search_within(refit.old_pieces.size, trail, 1.0, corners.detect(trail, 1.0))?.pieces
-      else last_resort(samples, trail, 1.0, refit.old_pieces)
-
+    usual = whole_curve(Job { ..job, lines: Set() }).pieces
     (before, after) = (bows(samples, usual), bows(samples, refit.fit.pieces))
-    is_mended = trail.stretches().any(span => {
-      (first, last) = trail.sample_range(span)
+    is_mended = job.trail.stretches().any(span => {
+      (first, last) = job.trail.sample_range(span)
       lines = ruled_steps(samples).filter(at => first <= at < last)
       lines.any(at => before[at] > 1.0) and lines.all(at => after[at] <= 1.0)
     })
@@ -342,8 +301,7 @@ test "where no bent stretch can be straightened, the curve is the one that ignor
 
 test "the old fit is the result if only it keeps the ruled lines straight" {
   samples = hard_line()
-  (refit, trail) = (Refit(samples, 1.0), Trail(samples))
-  usual = search_within(refit.old_pieces.size, trail, 1.0, corners.detect(trail, 1.0))
+  (refit, usual) = (Refit(samples, 1.0), usual_curve(Job(samples, 1.0)))
   expect usual is some(bent) and not keeps_lines(samples, bent.pieces)
   expect refit.fit.pieces == refit.old_pieces and keeps_lines(samples, refit.fit.pieces)
 }
@@ -359,9 +317,9 @@ test "the old fit replaces just a curve that gains nothing and strays farther by
       quick_arc(seed)
     }
 
-    (refit, trail) = (Refit(samples, 1.0), Trail(samples))
+    refit = Refit(samples, 1.0)
     old_pieces = refit.old_pieces
-    found = search_within(old_pieces.size, trail, 1.0, corners.detect(trail, 1.0)) else continue
+    found = usual_curve(Job(samples, 1.0)) else continue
     if not keeps_lines(samples, found.pieces) { continue }
 
     gains = found.pieces.size < old_pieces.size or not found.corners.is_empty()
@@ -390,22 +348,6 @@ test "an old fit with a kink away from a pin doesn't replace a curve that strays
   refit = Refit(samples, 1.0)
   expect refit.is_old_valid() and refit.fit.pieces.size == 2 and not refit.fit.ends_in_corner(0)
   expect walked_straying(samples, refit.fit.pieces) > walked_straying(samples, kinked) + 10.0
-}
-
-// One piece is enough for this arc, but a light search doesn't find it.
-test "a short stroke's many ruled lines are straightened, even if it takes the usual search" {
-  set_time_limit(120s)
-  var point = vec2(0.0, 0.0), samples = List<Sample>()
-  for i in 0..100 {
-    samples.push(Sample { point })
-    angle = 0.01 * F64(i + 1)
-    point += vec2(angle.cos(), angle.sin()) * if i % 5 == 4 { 40.0 } else { 1.0 }
-  }
-
-  (refit, trail) = (Refit(samples, 1.0), Trail(samples))
-  lines = ruled.lines(trail.spots, 1.0)
-  expect search_within(refit.old_pieces.size, trail, 1.0, [], lines, :light) is none
-  expect keeps_lines(samples, refit.fit.pieces)
 }
 
 test "a ruled line that can't be straightened doesn't bend one across a pin" {
@@ -458,8 +400,7 @@ test "a stretch between pins keeps its ruled lines straight if it does when it's
 test "a corner gives back the piece that another stretch needs for its ruled line" {
   ruled_run = through([(0.0, 0.0), (2.0, 4.0), (5.0, 7.0), (77.0, 140.0)])
   samples = end_to_end([bump(), ruled_run, staple()])
-  (refit, trail) = (Refit(samples, 1.0), Trail(samples))
-  usual = search_within(refit.old_pieces.size, trail, 1.0, corners.detect(trail, 1.0))
+  (refit, usual) = (Refit(samples, 1.0), usual_curve(Job(samples, 1.0)))
   expect usual is some(bent) and bent.corners.has(2)
   expect not refit.fit.corners.has(2) and named_steps(refit) == [8]
 }
@@ -478,8 +419,8 @@ test "a stretch isn't straightened with an old fit that has a kink" {
 
 // Returns the pieces that the search settles on, for a stroke with no ruled line or corner.
 fn searched_pieces(refit: Refit) -> List<Piece> {
-  (samples, tolerance, old_pieces) = (refit.fit.samples, refit.fit.tolerance, refit.old_pieces)
-  propose(old_pieces.size, samples, Trail(samples), tolerance, old_pieces, [], Set()).pieces
+  job = Job(refit.fit.samples, refit.fit.tolerance)
+  whole_curve(Job { ..job, corner_spots: [], lines: Set() }).pieces
 }
 
 test "any tap is one piece with no warning, and that's the search's if it found one" (

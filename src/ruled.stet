@@ -26,7 +26,8 @@ pub fn lines(samples: [Sample], tolerance: F64) -> Set<Int> {
   starts
 }
 
-// Whether a piece may leave any of these ruled lines.
+// Whether a piece may leave any of these ruled lines. The piece and `starts` both count `samples`,
+// which in a search are a trail's spots.
 pub fn bends_any(samples: [Sample], tolerance: F64, piece: Piece, starts: Set<Int>) -> Bool {
   if starts.is_empty() { return false }
   any at in piece.first..piece.last { starts.has(at) and is_bent(samples, tolerance, piece, at) }

@@ -21,24 +21,37 @@ const pieces_per_merge = 3  // In one round, a new piece overlaps at most this m
 const heading_reach = 4.0   // In tolerances. It's long enough to see past a shaking hand.
 const nudge = 0.07          // In radians.
 
+// Ruled lines, by the spots that they start from. Anywhere else, `lines` counts samples.
+pub type LineSpots { starts: Set<Int> }
+
+pub fn LineSpots.empty() -> LineSpots { LineSpots { starts: Set() } }
+
+pub fn LineSpots.of(trail: Trail, lines: Set<Int>) -> LineSpots {
+  LineSpots { starts: Set.of(lines.map(at => trail.spot_of(at))) }
+}
+
+pub fn LineSpots.ends(self) -> List<Int> { @starts.keys().flat_map(start => [start, start + 1]) }
+
+fn LineSpots.has_end(self, at: Int) -> Bool { @starts.has(at) or @starts.has(at - 1) }
+
 data Search {
   trail: read Trail,
   span: Span,
   tolerance: Tolerance,
   effort: Effort,
-  lines: read Set<Int>,
+  line_spots: read LineSpots,
 }
 
-// The pieces count the trail's spots. They keep to the ruled lines that start at the spots in
-// `lines`, and may meet in a corner at either end of one.
+// The pieces count the trail's spots. They keep to these ruled lines, and may meet in a corner at
+// either end of one.
 pub fn fewest_pieces(
   trail: Trail,
   span: Span,
   tolerance: Tolerance,
   effort: Effort = :usual,
-  lines: Set<Int> = Set(),
+  line_spots: LineSpots = LineSpots.empty(),
 ) -> List<Piece> {
-  search = Search { trail, span, tolerance, effort, lines }
+  search = Search { trail, span, tolerance, effort, line_spots }
   search.best_fit().map(leg => leg.piece)
 }
 
@@ -92,12 +105,10 @@ fn Search.sides(self, at: Size) -> [Span; 2] {
   [Span { first: @span.first, last: at }, Span { first: at, last: @span.last }]
 }
 
-fn Search.is_line_end(self, at: Int) -> Bool { @lines.has(at) or @lines.has(at - 1) }
-
 fn Search.line_ends_between(self, first: Size, last: Size) -> List<Size> {
   var ends = List<Size>()
   for at in first + 1..last {
-    if @is_line_end(at) { ends.push(at) }
+    if @line_spots.has_end(at) { ends.push(at) }
   }
 
   ends
@@ -124,12 +135,12 @@ fn Search.offers(self, legs: [Leg]) -> List<Offer> {
 
     // A ruled line's ends are on offer, and the next leg may leave one in its own direction.
     for at in @line_ends_to_offer(leg.piece) { joins += @corner_joins(at) }
-    if @is_line_end(leg.to.at) and legs.get(index + 1) is some(next) {
+    if @line_spots.has_end(leg.to.at) and legs.get(index + 1) is some(next) {
       joins += @variations(next.from, next) + @corner_joins(leg.to.at)
     }
 
     for join in distinct(joins).sorted_by(offered => offered.at) {
-      offers.push(Offer { join, earliest, may_turn: @is_line_end(join.at) })
+      offers.push(Offer { join, earliest, may_turn: @line_spots.has_end(join.at) })
     }
   }
 
@@ -208,7 +219,7 @@ fn Search.connect(self, from: Join, to: Join) -> Leg? {
 
   // A search for few pieces would favor those that swing wide.
   if swing.swings_wide(@trail.spots, @tolerance, piece) { return none }
-  if ruled.bends_any(@trail.spots, @tolerance, piece, @lines) { return none }
+  if ruled.bends_any(@trail.spots, @tolerance, piece, @line_spots.starts) { return none }
 
   var misfit = 0.0
   for offset, t in piece.places {

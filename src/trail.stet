@@ -32,7 +32,9 @@ pub fn Trail.new(samples: Samples) -> Trail {
 
 pub fn Trail.point(self, at: Int) -> Point { @spots[at].point }
 
-pub fn Trail.first_sample(self, at: Int) -> Size { @first_samples[at] }
+pub fn Trail.first_samples_of(self, spots: [Int]) -> Set<Size> {
+  Set.of(spots.map(at => @first_samples[at]))
+}
 
 pub fn Trail.spot_of(self, sample: Int) -> Int {
   @first_samples.partition_point(first => first <= sample) - 1
