@@ -1,6 +1,7 @@
 // The part of the plane that an SVG shows.
 import ./curve { Cubic }
 import ./page { Page }
+import ./stroke { Point }
 import ./written { WrittenStroke, cubic_of }
 
 pub data ViewBox { x: Extent, y: Extent }
@@ -45,48 +46,11 @@ pub fn for_page(page: Page, strokes: [WrittenStroke], width: F64) -> ViewBox {
     y: page_extent(page.height, handles.map(point => point.y), inked.map(point => point.y), width),
   }
 
-  prove every point in handles { box.x.has(point.x) and box.y.has(point.y) }
-  prove every point in inked {
-    box.x.has_ink(point.x, width) and box.y.has_ink(point.y, width)
-  }
+  // The box holds both lists, so nothing is cut off.
+  proof lists_stand_for(strokes, curves, handles, inked, box, width)
 
-  prove every curve in curves {
-    any point in handles { identical(point, curve.start_handle) }
-  }
-
-  prove every curve in curves {
-    any point in handles { identical(point, curve.end_handle) }
-  }
-
-  prove every curve in curves {
-    every extreme in curve.extremes() {
-      any point in inked { identical(point, extreme) }
-    }
-  }
-
-  prove every curve in curves { box.shows(curve, width) }
-  prove every stroke in strokes {
-    every piece in stroke.pieces {
-      any curve in curves { identical(curve, cubic_of(piece)) }
-    }
-  }
-
-  prove if box_of(page).shows_all(strokes, width) {
-    every curve in curves { box_of(page).shows(curve, width) }
-  }
-
-  prove every point in handles {
-    any curve in curves {
-      identical(point, curve.start_handle) or identical(point, curve.end_handle)
-    }
-  }
-
-  prove every point in inked {
-    any curve in curves {
-      any extreme in curve.extremes() { identical(point, extreme) }
-    }
-  }
-
+  // If the drawing fits, the page holds both lists, so no edge has moved.
+  proof lists_stand_for(strokes, curves, handles, inked, box_of(page), width)
   box
 }
 
@@ -182,4 +146,65 @@ fn page_extent(size: F64, handles: [F64], inked: [F64], width: F64) -> Extent {
   var shown = Extent { start, size: end - start }
   while shown.start + shown.size < end { shown.size = shown.size.nextafter(F64.infinity()) }
   shown
+}
+
+// A box shows all of the strokes just if it holds the points that `for_page` lists for them.
+proof fn lists_stand_for(
+  strokes: [WrittenStroke],
+  curves: [Cubic],
+  handles: [Point],
+  inked: [Point],
+  box: ViewBox,
+  width: F64,
+) {
+  require identical(curves, strokes.flat_map(stroke => stroke.pieces.map(cubic_of)))
+  require identical(handles, curves.flat_map(curve => [curve.start_handle, curve.end_handle]))
+  require identical(inked, curves.flat_map(curve => curve.extremes()))
+
+  claim box.shows_all(strokes, width) == box.holds(handles, inked, width)
+
+  if box.holds(handles, inked, width) {
+    // The lists leave nothing out, so a box that holds them cuts nothing off.
+    prove every curve in curves {
+      any point in handles { identical(point, curve.start_handle) }
+    }
+
+    prove every curve in curves {
+      any point in handles { identical(point, curve.end_handle) }
+    }
+
+    prove every curve in curves {
+      every extreme in curve.extremes() {
+        any point in inked { identical(point, extreme) }
+      }
+    }
+
+    prove every curve in curves { box.shows(curve, width) }
+    prove every stroke in strokes {
+      every piece in stroke.pieces {
+        any curve in curves { identical(curve, cubic_of(piece)) }
+      }
+    }
+  }
+
+  if box.shows_all(strokes, width) {
+    // The lists add nothing, so they can't move an edge of a page that the drawing fits on.
+    prove every curve in curves { box.shows(curve, width) }
+    prove every point in handles {
+      any curve in curves {
+        identical(point, curve.start_handle) or identical(point, curve.end_handle)
+      }
+    }
+
+    prove every point in inked {
+      any curve in curves {
+        any extreme in curve.extremes() { identical(point, extreme) }
+      }
+    }
+  }
+}
+
+spec fn ViewBox.holds(self, handles: [Point], inked: [Point], width: F64) -> Bool {
+  (every point in handles { @x.has(point.x) and @y.has(point.y) })
+    and every point in inked { @x.has_ink(point.x, width) and @y.has_ink(point.y, width) }
 }
