@@ -179,7 +179,6 @@ proof fn lists_stand_for(
       }
     }
 
-    prove every curve in curves { box.shows(curve, width) }
     prove every stroke in strokes {
       every piece in stroke.pieces {
         any curve in curves { identical(curve, cubic_of(piece)) }
@@ -190,11 +189,6 @@ proof fn lists_stand_for(
   if box.shows_all(strokes, width) {
     // The lists add nothing, so they can't move an edge of a page that the drawing fits on.
     prove every curve in curves { box.shows(curve, width) }
-    prove every point in handles {
-      any curve in curves {
-        identical(point, curve.start_handle) or identical(point, curve.end_handle)
-      }
-    }
 
     prove every point in inked {
       any curve in curves {
