@@ -40,9 +40,9 @@ These are the rules that a user could notice, and that neither SPEC.md nor READM
   where the stroke bends the same way by at most a third as much at the arms' ends. So there's none
   within an arm's length of an end or a pin. It goes on the sample that sticks out farthest, or, if
   that one doesn't turn in this way, on the one that turns most.
-- Detected corners are given up to keep rule 4, and to make room for straight ruled lines. The bluntest
-  go first, even one that costs no piece itself. Keeping the last one that goes would have taken too
-  many pieces.
+- When detected corners have to go, whether for rule 4 or to make room for straight ruled lines, the
+  bluntest go first, even one that costs no piece itself. Keeping the last one that goes would have
+  taken too many pieces.
 
 ### The old fit
 - The old module knows nothing of pins, so it's run on each stretch between them.
